@@ -1,0 +1,52 @@
+// The crust as it really is: the layered model, with smooth lumps that the locator isn't told of.
+import extra/perlin
+import ./model { Model, Point, RockVelocity, Velocity }
+
+pub type Percent = Decimal(2)
+pub type Strength = Percent where 0 <= it <= 100
+
+// The distance from one fast lump to the next, from a metre to the Earth's circumference.
+pub type LumpSize = F64 where 0.001 <= it <= 40_000.0
+
+pub data Lumps { strength: Strength, size: LumpSize, seed: u64 }
+pub data Crust { model: Model, lumps: Lumps }
+
+// How far a place is toward the slowest or the fastest that the strength allows, in millionths.
+const full_swing = 1_000_000
+
+type Swing = Int where -full_swing <= it <= full_swing
+
+fn Lumps.swing_at(self, point: Point) -> Swing {
+  noise = perlin.Noise { grid_spacing: @size, seed: @seed }
+  value = noise.sample_3d(point.east, point.north, point.depth)
+  (value * F64(full_swing)).to_int(-full_swing, full_swing) else panic("noise is from -1 to 1")
+}
+
+spec fn is_within(velocity: Velocity, plain: Velocity, strength: Percent) -> Bool {
+  // A Percent's units are ten-thousandths of the whole.
+  10_000 * velocity.units <= (10_000 + strength.units) * plain.units
+    and 10_000 * velocity.units >= (10_000 - strength.units) * plain.units
+}
+
+// Both divisions round toward zero, and so toward the plain velocity.
+fn perturb(plain: RockVelocity, floor: RockVelocity, strength: Strength, swing: Swing) -> Velocity {
+  require plain >= floor
+  claim is_within(result, plain, strength)
+  claim result >= floor
+
+  largest_change = plain.units * strength.units / 10_000
+  max(Velocity.units(plain.units + largest_change * swing / full_swing), floor)
+}
+
+// The caller names the layer, since a head wave runs along a boundary, in the layer below it.
+pub fn Crust.velocity_at(self, layer: Size, point: Point) -> Velocity {
+  require layer < @model.layers.size
+  claim is_within(result, @model.layers[layer].velocity, @lumps.strength)
+  claim result >= @model.floor
+
+  // No lump stops a wave, even at full strength, and a strength of 0 hides nothing.
+  claim result > 0
+  claim if @lumps.strength == 0 { result == @model.layers[layer].velocity }
+
+  perturb(@model.layers[layer].velocity, @model.floor, @lumps.strength, @lumps.swing_at(point))
+}
