@@ -1,5 +1,7 @@
 // Models and networks that several modules' tests share.
-import ./model { Depth, Layer, Model, RockVelocity }
+import ./arrivals { Network, Station }
+import ./crust { Crust, Lumps, Strength }
+import ./model { Coordinate, Depth, Layer, Model, Point, RockVelocity }
 
 pub fn layered(layers: [(Depth, RockVelocity)], floor: RockVelocity = 1) -> Model {
   Model(layers.map(((top, velocity)) => Layer { top, velocity }), floor)
@@ -10,4 +12,14 @@ pub fn half_space() -> Model { layered([(0.0, 5)]) }
 // Sediments, an upper and a lower crust, and the mantle.
 pub fn continent() -> Model {
   layered([(0.0, 4.5), (3.0, 5.9), (16.0, 6.6), (32.0, 8)], floor: 4.3)
+}
+
+pub fn lumpy(model: Model, strength: Strength, seed: u64 = 1) -> Crust {
+  Crust { model, lumps: Lumps { strength, size: 30.0, seed } }
+}
+
+pub fn at(east: F64, north: F64, depth: F64) -> Point { Point { east, north, depth } }
+
+pub fn network_of(places: [(Coordinate, Coordinate)]) -> Network {
+  Network { stations: places.map(((east, north)) => Station { name: "S", east, north }) }
 }

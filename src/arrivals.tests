@@ -1,0 +1,63 @@
+import ./crust { Strength }
+import ./samples { at, continent, half_space, layered, lumpy, network_of }
+
+fn timed(picks: Picks) -> List<(Int, Int)> { picks.list.map(pick => (Int(pick.station), pick.ms)) }
+
+test "picks are in order of time, with ties in the stations' order" {
+  network = network_of([(0.0, 16.0), (-9.0, 0.0), (0.0, 0.0), (0.0, 9.0)])
+  picks = record(lumpy(half_space(), 0), network, at(0.0, 0.0, 12.0))
+  expect timed(picks) == [(2, 2400), (1, 3000), (3, 3000), (0, 4000)]
+}
+
+test "a time is rounded to the nearest millisecond" {
+  network = network_of([(5.002, 0.0), (5.003, 0.0), (0.0, 0.0)])
+  picks = record(lumpy(half_space(), 0), network, at(0.0, 0.0, 0.0))
+  expect timed(picks) == [(2, 0), (0, 1000), (1, 1001)]
+}
+
+test "a station that's out of range makes no pick" {
+  network = Network { ..network_of([(30.001, 0.0), (0.0, 30.0)]), range: 30.0 }
+  expect timed(record(lumpy(half_space(), 0), network, at(0.0, 0.0, 40.0))) == [(1, 10_000)]
+}
+
+test "a time is within the strength of the plain model's" (
+  east: i8,
+  north: i8,
+  depth: u8,
+  strength: Strength,
+  seed: u64,
+) {
+  event = at(F64(east), F64(north), F64(depth) / 5.0)
+  station = at(3.0, -4.0, 0.0)
+  plain = rays.first_ray(continent(), event.depth, event.distance_across(station)).seconds
+  seconds = travel_seconds(lumpy(continent(), strength, seed), event, station)
+  expect seconds * (1.0 + F64(strength) / 100.0) >= plain - 1e-6
+  expect seconds * (1.0 - F64(strength) / 100.0) <= plain + 1e-6
+}
+
+fn finely_summed(crust: Crust, layer: Size, from: Point, to: Point) -> F64 {
+  var slowness = 0.0
+  for i in 0..5000 {
+    slowness += 1.0 / F64(crust.velocity_at(layer, from + (to - from) * ((F64(i) + 0.5) / 5000.0)))
+  }
+
+  from.distance_to(to) * slowness / 5000.0
+}
+
+test "a direct ray meets the lumps that lie on its path" {
+  crust = lumpy(half_space(), 10, u64(each(0..20)))
+  (event, station) = (at(-20.0, 7.0, 14.0), at(45.0, -30.0, 0.0))
+  expect travel_seconds(crust, event, station)
+    .is_near(finely_summed(crust, 0, event, station), 5e-4)
+}
+
+test "a head wave meets the lumps on its way down, along and up" {
+  // The critical ray goes 3 across for every 4 down.
+  crust = lumpy(layered([(0.0, 3), (8.0, 5)]), 5, u64(each(0..20)))
+  (event, station) = (at(10.0, 0.0, 4.0), at(10.0, 100.0, 0.0))
+  (entry, exit) = (at(10.0, 3.0, 8.0), at(10.0, 94.0, 8.0))
+  expected = finely_summed(crust, 0, event, entry)
+    + finely_summed(crust, 1, entry, exit)
+    + finely_summed(crust, 0, exit, station)
+  expect travel_seconds(crust, event, station).is_near(expected, 5e-4)
+}
