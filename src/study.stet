@@ -1,0 +1,127 @@
+// Reads a study file, which gives the model, the stations and the grid of true events.
+import ./arrivals { Network, Station }
+import ./model { Coordinate, Depth, Layer, Model, Point, RockVelocity, Velocity }
+
+pub data Grid { easts: List<F64>, norths: List<F64>, depths: List<F64> }
+pub data Study { model: Model, network: Network, grid: Grid }
+
+// The shallowest come first, and at each depth they go row by row from the south-west corner.
+pub fn Grid.events(self) -> List<Point> {
+  var events = List<Point>()
+  for depth in @depths {
+    for north in @norths {
+      for east in @easts { events.push(Point { east, north, depth }) }
+    }
+  }
+
+  events
+}
+
+// There's no line if the mistake is in the file as a whole.
+pub data Mistake { line: Int? = none, message: Text }
+
+fn mistake(message: Str) -> Mistake { Mistake { message } }
+
+fn read_coordinate(word: Str) -> Coordinate {
+  if word.to_float() is some(km) and Coordinate.of(km) is some(coordinate) { return coordinate }
+  fail mistake("expected a position from -20000 to 20000 km, but got {word}")
+}
+
+fn read_depth(word: Str) -> Depth {
+  if word.to_float() is some(km) and Depth.of(km) is some(depth) { return depth }
+  fail mistake("expected a depth from 0 to 6371 km, but got {word}")
+}
+
+fn read_velocity(word: Str) -> RockVelocity {
+  if Velocity.read(word) is some(number) and RockVelocity.of(number) is some(rock) { return rock }
+  fail mistake("expected a velocity from 0.001 to 100 km/s, with up to 6 decimals, but got {word}")
+}
+
+fn read_range(word: Str) -> F64 {
+  if word.to_float() is some(km) and km > 0.0 and km.is_finite() { return km }
+  fail mistake("expected a range above 0 km, but got {word}")
+}
+
+fn read_axis(words: [Str], read: fn(Str) -> F64 fails Mistake) -> List<F64> {
+  if words is [only] { return [read(only)] }
+  [from_word, to_word, count_word] =
+    words else fail mistake("expected one value, or else FROM TO COUNT")
+  (from, to) = (read(from_word), read(to_word))
+  if from >= to { fail mistake("FROM has to be less than TO") }
+  if count_word.to_int() is some(count) and count >= 2 and Size.of(count) is some(size) {
+    return List.filled_by(size, i => from + (to - from) * F64(i) / F64(size - 1))
+  }
+
+  fail mistake("expected a count of 2 or more, but got {count_word}")
+}
+
+// What the lines so far have said.
+type Draft {
+  layers: List<Layer> = [],
+  stations: Map<Text, Station> = Map(),
+  floor: RockVelocity? = none,
+  range: F64? = none,
+  easts: List<F64>? = none,
+  norths: List<F64>? = none,
+  depths: List<F64>? = none,
+}
+
+fn set_once<T>(edit setting: T?, name: Str, take value: T) {
+  if setting is not none { fail mistake("there's already a `{name}` line") }
+  setting = value
+}
+
+fn Draft.add_line(edit self, words: [Str]) {
+  match words {
+    [] => {}
+    ["layer", top, velocity] =>
+      @layers.push(Layer { top: read_depth(top), velocity: read_velocity(velocity) })
+    ["floor", velocity] => set_once(edit @floor, "floor", read_velocity(velocity))
+    ["station", name, east, north] => {
+      if @stations.has(name) { fail mistake("there's already a station named {name}") }
+      @stations[name] = Station { name, east: read_coordinate(east), north: read_coordinate(north) }
+    }
+    ["range", km] => set_once(edit @range, "range", read_range(km))
+    ["grid", "east", ..] =>
+      set_once(edit @easts, "grid east", read_axis(words[2..], word => read_coordinate(word)))
+    ["grid", "north", ..] =>
+      set_once(edit @norths, "grid north", read_axis(words[2..], word => read_coordinate(word)))
+    ["grid", "depth", ..] =>
+      set_once(edit @depths, "grid depth", read_axis(words[2..], word => read_depth(word)))
+    [keyword, ..] => fail mistake("expected {usage_of(keyword)}")
+  }
+}
+
+table usage_of(keyword: Str) -> Str {
+  "layer"   => "`layer TOP VELOCITY`"
+  "floor"   => "`floor VELOCITY`"
+  "station" => "`station NAME EAST NORTH`"
+  "range"   => "`range DISTANCE`"
+  "grid"    => "`grid east`, `grid north` or `grid depth`"
+  else      => "layer, floor, station, range or grid"
+}
+
+fn missing(name: Str) -> Mistake { mistake("there's no `{name}` line") }
+
+fn Draft.finish(self) -> Study {
+  floor = @floor else fail missing("floor")
+  plain = Model(@layers, floor) catch e { fail mistake(e.message) }
+  easts = @easts else fail missing("grid east")
+  norths = @norths else fail missing("grid north")
+  depths = @depths else fail missing("grid depth")
+  Study {
+    model: plain,
+    network: Network { stations: @stations.values(), range: @range },
+    grid: Grid { easts, norths, depths },
+  }
+}
+
+pub fn parse(text: Str) -> Study {
+  var draft = Draft {}
+  for index, line in text.trim_prefix("\u{feff}").lines() {
+    (content, _comment) = line.cut('#')
+    draft.add_line(content.words().list()) catch e { fail Mistake { ..e, line: index + 1 } }
+  }
+
+  draft.finish()
+}

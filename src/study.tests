@@ -1,0 +1,72 @@
+import ./samples { at }
+
+const lines = [
+  "floor 4",
+  "layer 0 5.5  # granite",
+  "layer 20 7",
+  "",
+  "station ABC -1.5 2",
+  "range 80",
+  "grid east -10 10 3",
+  "grid north 4",
+  "grid depth 0 5 2",
+]
+
+test "a study is read, whatever its line endings" {
+  study = parse(each("", "\u{feff}") + lines.join(each("\n", "\r\n")))
+  expect study.model.floor == 4
+  expect study.model.layers == [Layer { top: 0.0, velocity: 5.5 }, Layer { top: 20.0, velocity: 7 }]
+  expect study.network.stations == [Station { name: "ABC", east: -1.5, north: 2.0 }]
+  expect study.network.range == 80.0
+  expect study.grid == Grid { easts: [-10.0, 0.0, 10.0], norths: [4.0], depths: [0.0, 5.0] }
+}
+
+test "a grid's events go by depth, then north, then east" {
+  events = Grid { easts: [1.0, 2.0], norths: [3.0, 4.0], depths: [5.0, 6.0] }.events()
+  expect events.size == 8 and events[0] == at(1.0, 3.0, 5.0) and events[1] == at(2.0, 3.0, 5.0)
+  expect events[2] == at(1.0, 4.0, 5.0) and events[7] == at(2.0, 4.0, 6.0)
+}
+
+// What's wrong with the study once one of its lines is replaced.
+fn complaint(line_number: Int, line: Str) -> Text {
+  var changed = copy lines
+  changed[line_number - 1] = line
+  _ = parse(changed.join("\n")) catch e {
+    return if e.line is some(number) { "{number}: {e.message}" } else { e.message }
+  }
+
+  "nothing"
+}
+
+expect complaint(4, "quake 1 2") == "4: expected layer, floor, station, range or grid"
+expect complaint(4, "station A 1") == "4: expected `station NAME EAST NORTH`"
+expect complaint(4, "station ABC 0 0") == "5: there's already a station named ABC"
+expect complaint(4, "floor 3") == "4: there's already a `floor` line"
+expect complaint(4, "layer 10 3") == "each layer has to start below the one before it"
+expect complaint(4, "layer 30 3") == "a layer is slower than the floor"
+expect complaint(4, "layer 30 8000").starts_with("4: expected a velocity from 0.001 to 100 km/s")
+expect complaint(1, "floor 0").starts_with("1: expected a velocity")
+
+expect complaint(4, "station A {each("NaN", "Infinity", "1e9", "x")} 0")
+  .starts_with("4: expected a position")
+
+expect complaint(6, "range 0") == "6: expected a range above 0 km, but got 0"
+expect complaint(7, "grid east 1 2") == "7: expected one value, or else FROM TO COUNT"
+expect complaint(7, "grid east 2 2 3") == "7: FROM has to be less than TO"
+expect complaint(7, "grid east 1 2 1") == "7: expected a count of 2 or more, but got 1"
+expect complaint(9, "grid depth -1") == "9: expected a depth from 0 to 6371 km, but got -1"
+expect complaint(1, "") == "there's no `floor` line"
+expect complaint(8, "") == "there's no `grid north` line"
+expect complaint(6, "") == "nothing"
+
+test "a damaged study is read or refused, and never panics" (position: u16, new_byte: u8?) {
+  var bytes = copy lines.join("\n").bytes
+  index = Int(position) % bytes.size
+  if new_byte is some(byte) { bytes[index] = byte } else { bytes.truncate(index) }
+  study = parse(bytes.utf8_lossy()) catch e {
+    expect not e.message.is_empty()
+    return
+  }
+
+  expect study.grid.events().all(event => event.depth >= 0.0)
+}
