@@ -94,7 +94,7 @@ const least_damping = 1e-10
 const settled_km = 1e-4
 const settled_seconds = 1e-5
 
-// A trial that's farther than this from where it began has left the Earth.
+// A trial that's farther than this from a station has left the Earth.
 const runaway_km = 20_000.0
 
 pub fn descend(model: Model, readings: [Reading], start: Hypocentre, depth_rule: DepthRule) -> Fit {
@@ -103,12 +103,13 @@ pub fn descend(model: Model, readings: [Reading], start: Hypocentre, depth_rule:
   var trial = start, here = linearize(model, readings, start), damping = first_damping
   for _ in 0..max_steps {
     next = next_trial(trial, here, damping, depth_rule)
-    if not (next.point.distance_to(start.point) < runaway_km) { break }
+    if not (next.point.distance_to(readings[0].station) < runaway_km) { break }
     is_tiny = next.point.distance_to(trial.point) < settled_km
       and (next.time - trial.time).abs() < settled_seconds
 
     there = linearize(model, readings, next)
-    if there.misfit < here.misfit {
+    is_better = there.misfit < here.misfit
+    if is_better {
       trial = next
       here = there
       damping = max(damping / 5.0, least_damping)
@@ -116,7 +117,8 @@ pub fn descend(model: Model, readings: [Reading], start: Hypocentre, depth_rule:
       damping *= 10.0
     }
 
-    if is_tiny {
+    // A tiny step that helps may only be tiny because of the damping.
+    if is_tiny and (not is_better or damping == least_damping) {
       return Fit { hypocentre: trial, misfit: here.misfit, is_settled: true }
     }
   }

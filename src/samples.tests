@@ -23,3 +23,18 @@ pub fn at(east: F64, north: F64, depth: F64) -> Point { Point { east, north, dep
 pub fn network_of(places: [(Coordinate, Coordinate)]) -> Network {
   Network { stations: places.map(((east, north)) => Station { name: "S", east, north }) }
 }
+
+// Nine stations, spread unevenly over 120 km.
+pub fn regional() -> Network {
+  network_of([
+    (2.0, 5.0),
+    (-48.0, 41.0),
+    (7.0, 55.0),
+    (52.0, 38.0),
+    (58.0, -17.0),
+    (21.0, -52.0),
+    (-33.0, -49.0),
+    (-57.0, -6.0),
+    (-22.0, -14.0),
+  ])
+}

@@ -1,0 +1,141 @@
+// Locates an event from its picks and the plain model. It's told nothing of the lumps, of the true
+// location or of the origin time.
+import ./arrivals { Picks, Station }
+import ./geiger { DepthRule, Fit, Hypocentre, Reading }
+import ./model { Model, Point }
+
+pub table Failure  | reason: Str {
+  too_few_stations | "too few stations"
+  no_convergence   | "did not converge"
+  ambiguous        | "ambiguous location"
+}
+
+// `rms` is the root mean square of the residuals, in seconds.
+pub type Outcome = located(hypocentre: Hypocentre, rms: F64) | failed(Failure)
+
+// There are four unknowns: east, north, depth and the origin time.
+const least_picks = 4
+
+// Two fits that are this far apart are different answers.
+const distinct_km = 1.0
+
+// The most that rounding to a whole millisecond changes a pick, in seconds.
+const pick_rounding = 0.0005
+
+// Every fit that has been tried. Layers give the misfit several valleys, and creases at which a
+// descent can stall, so one descent isn't enough.
+type Search { model: read Model, readings: [Reading], fits: List<Fit> = [] }
+
+fn Search.best(self) -> Fit {
+  @fits.min_by(fit => fit.misfit) else panic("a search begins with a descent")
+}
+
+fn Search.descend_from(edit self, start: Hypocentre, depth_rule: DepthRule) -> Fit {
+  fit = geiger.descend(@model, @readings, start, depth_rule)
+  @fits.push(fit)
+  fit
+}
+
+fn at_depth(hypocentre: Hypocentre, depth: F64) -> Hypocentre {
+  Hypocentre { ..hypocentre, point: Point { ..hypocentre.point, depth } }
+}
+
+// The depth that's `share` of the way down a layer. The last is taken to be 40 km thick.
+fn depth_in(model: Model, layer: Size, share: F64) -> F64 {
+  top = model.layers[layer].top
+  thickness = if model.layers.get(layer + 1) is some(next) { next.top - top } else { 40.0 }
+  top + share * thickness
+}
+
+// Finds the epicentre before freeing the depth, which would otherwise leave its layer at once.
+fn Search.try_start(edit self, start: Hypocentre) {
+  held = @descend_from(start, :held)
+  _ = @descend_from(held.hypocentre, :free)
+}
+
+// With few picks to spare, far-apart places can fit equally well, and each start is cheap.
+fn spiral_starts(picks: Size) -> Int {
+  if picks <= least_picks + 1 { 128 } else { 32 }
+}
+
+const golden_angle = 137.5.to_radians()
+
+// The starts wind out from the first station to hear the event, to twice as far as the farthest, so
+// that they also find events outside the network, and mirror images across a line of stations.
+fn Search.try_spiral(edit self) {
+  first = @readings[0]
+  aperture = @readings.map(reading => reading.station.distance_across(first.station)).max()
+    else panic("there's a first reading")
+  starts = spiral_starts(@readings.size)
+  for i in 0..starts {
+    radius = 2.0 * max(aperture, distinct_km) * (F64(i + 1) / F64(starts)).powi(2)
+    angle = F64(i) * golden_angle
+
+    // The layers take turns, and an irrational stride never tries the same depth twice.
+    depth = depth_in(@model, i % @model.layers.size, (F64(i + 1) * 2.0.sqrt()).floor_mod(1.0))
+    offset = Point { east: radius * angle.cos(), north: radius * angle.sin(), depth }
+    @try_start(Hypocentre { point: first.station + offset, time: first.seconds })
+  }
+}
+
+// Scans down through the layers, under the best epicentre so far.
+fn Search.try_depths(edit self) {
+  start = @best().hypocentre
+  for layer in 0..@model.layers.size {
+    for share in [0.02, 0.18, 0.34, 0.5, 0.66, 0.82, 0.98] {
+      @try_start(at_depth(start, depth_in(@model, layer, share)))
+    }
+  }
+}
+
+const max_probes = 10
+
+// Holds the depth a little above and below the best fit's, and moves on for as long as that helps.
+// This gets past a crease, and leaves rivals in `fits` if the depth makes no difference.
+fn Search.probe_depth(edit self, reach: F64) {
+  for _ in 0..max_probes {
+    before = @best()
+    for depth in [before.hypocentre.point.depth - reach, before.hypocentre.point.depth + reach] {
+      _ = @descend_from(at_depth(before.hypocentre, max(depth, 0.0)), :held)
+    }
+
+    if not (@best().misfit < before.misfit) { return }
+    _ = @descend_from(@best().hypocentre, :free)
+  }
+}
+
+// Whether a different answer fits so nearly as well that rounding the picks could decide between
+// them.
+fn Search.has_rival(self, best: Fit) -> Bool {
+  margin = F64(@readings.size) * pick_rounding * pick_rounding
+  @fits.any(
+    fit => fit.misfit <= best.misfit + margin
+      and fit.hypocentre.point.distance_to(best.hypocentre.point) >= distinct_km
+  )
+}
+
+fn best_outcome(model: Model, readings: [Reading]) -> Outcome {
+  var search = Search { model, readings }
+  search.try_spiral()
+  search.try_depths()
+  for reach in [2.0, 0.3, 0.05, 1.001 * distinct_km] { search.probe_depth(reach) }
+
+  best = search.best()
+  if not best.is_settled { return :failed(:no_convergence) }
+  if search.has_rival(best) { return :failed(:ambiguous) }
+  :located(best.hypocentre, (best.misfit / F64(readings.size)).sqrt())
+}
+
+fn readings_of(stations: [Station], picks: Picks) -> List<Reading> {
+  picks.list.map(pick => Reading {
+    station: stations[pick.station].point(),
+    seconds: F64(pick.ms) / 1000.0,
+  })
+}
+
+pub fn locate(model: Model, stations: [Station], picks: Picks) -> Outcome {
+  claim (result is :failed(:too_few_stations)) == (picks.list.size < 4)
+
+  if picks.list.size < least_picks { return :failed(:too_few_stations) }
+  best_outcome(model, readings_of(stations, picks))
+}

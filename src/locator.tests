@@ -1,0 +1,131 @@
+import ./arrivals { Network, Pick }
+import ./crust { Strength }
+import ./samples { at, continent, half_space, layered, lumpy, network_of, regional }
+import ./rays
+
+fn relocate(model: Model, network: Network, event: Point, strength: Strength = 0) -> Outcome {
+  locate(model, network.stations, arrivals.record(lumpy(model, strength), network, event))
+}
+
+fn is_near(outcome: Outcome, event: Point, km: F64) -> Bool {
+  outcome is :located(found, _) and found.point.distance_to(event) <= km
+}
+
+fn with_slow_layer() -> Model { layered([(0.0, 5), (6.0, 6.2), (12.0, 5.5), (22.0, 6.8)]) }
+
+test "with no lumps, events inside a network come back to where they were" {
+  model = each(half_space(), continent(), with_slow_layer())
+  event = at(each(-30.0, 25.0), each(-20.0, 35.0), each(8.0, 14.0, 27.0, 45.0))
+  expect is_near(relocate(model, regional(), event), event, 0.1)
+}
+
+test "events on the surface, on a boundary and under a station come back too" {
+  event = each(at(5.0, 7.0, 0.0), at(-10.0, 20.0, 16.0), at(2.0, 5.0, 9.0), at(2.0, 5.0, 0.0))
+  expect is_near(relocate(continent(), regional(), event), event, 0.1)
+}
+
+test "with no lumps, no event is put in the wrong place" (east: i8, north: i8, depth: u8) {
+  event = at(F64(east), F64(north), F64(depth) / 5.0)
+  outcome = relocate(continent(), regional(), event)
+  expect outcome is :failed(:ambiguous) or is_near(outcome, event, 1.0)
+}
+
+// A search with fewer starts put each of these more than 5 km from where it was.
+test "a narrow valley in the misfit isn't missed" {
+  (network, event) = each(
+    (
+      network_of([(30.3, 56.7), (-26.4, 50.3), (-52.1, -14.4), (-49.6, 32.8), (44.7, 28.2)]),
+      at(30.0, -22.9, 13.0),
+    ),
+    (
+      network_of([
+        (-57.0, 49.1),
+        (33.9, -29.3),
+        (-35.8, -21.6),
+        (-7.8, 40.2),
+        (-13.4, -49.5),
+        (20.9, 28.7),
+      ]),
+      at(75.6, -132.3, 15.8),
+    ),
+    (network_of([(24.1, 40.3), (-13.9, -32.1), (-52.0, 39.1), (37.8, 33.0)]), at(107.7, 37.5, 7.2)),
+  )
+  outcome = relocate(continent(), network, event)
+  expect outcome is :failed(:ambiguous) or is_near(outcome, event, 1.0)
+}
+
+// The residuals' root mean square at a place, with the origin time that suits it best.
+fn rms_at(model: Model, network: Network, picks: Picks, place: Point) -> F64 {
+  delays = picks.list.map(pick => {
+    distance = place.distance_across(network.stations[pick.station].point())
+    F64(pick.ms) / 1000.0 - rays.first_ray(model, place.depth, distance).seconds
+  })
+
+  mean = delays.sum() / F64(delays.size)
+  (delays.sum(delay => (delay - mean) * (delay - mean)) / F64(delays.size)).sqrt()
+}
+
+test "with lumps, no place on a grid around the event fits better than the answer" {
+  (model, network) = (continent(), regional())
+  event = at(each(-25.0, 30.0), 12.0, each(7.0, 20.0))
+  picks = arrivals.record(lumpy(model, 6, u64(each(1..=3))), network, event)
+  :located(found, rms) = locate(model, network.stations, picks) else panic("it's well surrounded")
+  expect found.point.distance_to(event) > 0.1
+  expect rms.is_near(rms_at(model, network, picks, found.point), 1e-6)
+  for depth in 0..40 {
+    for east in -6..=6 {
+      for north in -6..=6 {
+        place = at(event.east + F64(east) / 2.0, event.north + F64(north) / 2.0, F64(depth))
+        expect rms <= rms_at(model, network, picks, place)
+      }
+    }
+  }
+}
+
+test "the origin time is found, and not assumed" {
+  event = at(10.0, -20.0, 11.0)
+  picks = arrivals.record(lumpy(continent(), 0), regional(), event)
+  late = Picks(picks.list.map(pick => Pick { ..pick, ms: pick.ms + 60_000 }))
+  outcome = locate(continent(), regional().stations, late)
+  expect is_near(outcome, event, 0.1)
+  expect outcome is :located(found, _) and found.time.is_near(60.0, 0.01)
+}
+
+test "it takes four stations" {
+  stations = network_of([(0.0, 2.0), (30.0, 0.0), (-20.0, 25.0), (-15.0, -30.0)]).stations
+  event = at(3.0, 4.0, 10.0)
+  fewer = Network { stations: stations.first_items(each(0..4)) }
+  expect relocate(half_space(), fewer, event) == :failed(:too_few_stations)
+  expect is_near(relocate(half_space(), Network { stations }, event), event, 0.1)
+}
+
+test "stations in a line, in a ring or in one place leave the location ambiguous" {
+  network = each(
+    network_of([
+      (-40.0, -20.0),
+      (-20.0, -10.0),
+      (0.0, 0.0),
+      (10.0, 5.0),
+      (30.0, 15.0),
+      (60.0, 30.0),
+    ]),
+    network_of([(20.0, 12.0), (-20.0, 12.0), (0.0, 32.0), (0.0, -8.0), (12.0, 28.0)]),
+    network_of([(1.0, 1.0), (1.0, 1.0), (1.0, 1.0), (1.0, 1.0)]),
+  )
+  model = each(half_space(), continent())
+  expect relocate(model, network, at(0.0, 12.0, 10.0)) == :failed(:ambiguous)
+}
+
+test "if every pick is the same head wave, depth can't be told from origin time" {
+  expect relocate(continent(), regional(), at(25.0, 15.0, 1.0)) == :failed(:ambiguous)
+}
+
+test "picks of a plane wave send the search away without end" {
+  stations = regional().stations
+  picks = Picks(List.filled_by(stations.size, i => Pick {
+    station: i,
+    ms: (stations[i].east * 200.0).to_int_clamped(),
+  }))
+
+  expect locate(half_space(), stations, picks) == :failed(:no_convergence)
+}
