@@ -1,6 +1,9 @@
 // Models and networks that several modules' tests share.
-import ./arrivals { Network, Station }
+import ./arrivals { Network, Picks, Station }
 import ./crust { Crust, Lumps, Strength }
+import ./experiment { Event }
+import ./geiger { Hypocentre }
+import ./locator { Failure }
 import ./model { Coordinate, Depth, Layer, Model, Point, RockVelocity }
 
 pub fn layered(layers: [(Depth, RockVelocity)], floor: RockVelocity = 1) -> Model {
@@ -37,4 +40,12 @@ pub fn regional() -> Network {
     (-57.0, -6.0),
     (-22.0, -14.0),
   ])
+}
+
+pub fn relocated(truth: Point, found: Point, time: F64 = 0.0, rms: F64 = 0.0) -> Event {
+  Event { truth, picks: Picks([]), outcome: :located(Hypocentre { point: found, time }, rms) }
+}
+
+pub fn failed(truth: Point, failure: Failure) -> Event {
+  Event { truth, picks: Picks([]), outcome: :failed(failure) }
 }

@@ -1,0 +1,35 @@
+import ./arrivals { Pick, Picks }
+import ./samples { at, failed, relocated }
+
+fn events() -> List<Event> {
+  [
+    Event {
+      ..relocated(at(10.0, -5.0, 8.0), at(13.0, -9.0, 6.5), time: 0.1204, rms: 0.0317),
+      picks: Picks([Pick { station: 0, ms: 2500 }, Pick { station: 1, ms: 900 }]),
+    },
+    failed(at(0.0, 0.0, 8.0), :too_few_stations),
+    relocated(at(0.0, 1.0, 2.0), at(-0.0001, 1.0, 2.5), time: -0.0001),
+  ]
+}
+
+test "every event has a row, with its errors or its reason" {
+  expect errors(events()).lines() == [
+    "event,east_km,north_km,depth_km,picks,status,east_error_km,north_error_km,depth_error_km,epicentre_error_km,time_error_ms,rms_ms",
+    "1,10.000,-5.000,8.000,2,relocated,3.000,-4.000,-1.500,5.000,120,32",
+    "2,0.000,0.000,8.000,0,too few stations,,,,,,",
+    "3,0.000,1.000,2.000,0,relocated,0.000,0.000,0.500,0.000,0,0",
+  ]
+}
+
+test "picks are listed by event and then by time" {
+  stations = [
+    Station { name: "A", east: 0.0, north: 0.0 },
+    Station { name: "B,2", east: 1.0, north: 0.0 },
+  ]
+  expect picks(stations, events()) == "event,station,arrival_ms\n1,\"B,2\",900\n1,A,2500\n"
+}
+
+expect summary(events())
+  == "2 of 3 events relocated, median error 2.50 km in epicentre and 1.00 km in depth"
+
+expect summary(events()[1..2]) == "0 of 1 event relocated"
