@@ -1,5 +1,6 @@
 // Models and networks that several modules' tests share.
 import ./arrivals { Network, Picks, Station }
+import ./canvas { Canvas }
 import ./crust { Crust, Lumps, Strength }
 import ./experiment { Event }
 import ./geiger { Hypocentre }
@@ -48,4 +49,16 @@ pub fn relocated(truth: Point, found: Point, time: F64 = 0.0, rms: F64 = 0.0) ->
 
 pub fn failed(truth: Point, failure: Failure) -> Event {
   Event { truth, picks: Picks([]), outcome: :failed(failure) }
+}
+
+// A small picture as text, with # for each dark pixel.
+pub fn sketch(picture: Canvas) -> List<Text> {
+  List.filled_by(picture.height, y => {
+    var row = ""
+    for x in 0..picture.width {
+      row.add(if picture.colour_at(x, y).red < 128.0 { "#" } else { "." })
+    }
+
+    row
+  })
 }
