@@ -1,0 +1,78 @@
+import ./samples { at, continent, failed, half_space, lumpy, relocated }
+
+// One pixel is a kilometre, and the origin is at the top left corner of pixel (50, 50).
+const plain_scales = Scales {
+  west: -50.0,
+  south: -50.0,
+  span: 100.0,
+  side: 100,
+  full_colour: 2.0,
+  exaggeration: 1.0,
+}
+
+const blank = lump_colour(0.0)
+const red = rgb(240.0, 30.0, 15.0)
+const blue = rgb(0.0, 105.0, 255.0)
+
+fn plot_of(events: [Event], scales: Scales = plain_scales) -> Canvas {
+  draw(scales, lumpy(half_space(), 0), [], events, 10.0)
+}
+
+test "an arrow runs from the true location to the computed one, and no farther" {
+  // This one goes 40 km east, and is too deep.
+  picture = plot_of([relocated(at(-30.0, 20.0, 10.0), at(10.0, 20.0, 12.0))])
+  for x in 20..56 { expect picture.colour_at(x, 30) == red }
+  expect picture.colour_at(59, 30) != blank and picture.colour_at(61, 30) == blank
+  expect picture.colour_at(16, 30) == blank
+
+  // The head is at the computed end.
+  expect picture.colour_at(52, 32) == red and picture.colour_at(27, 32) == blank
+}
+
+test "north is up, too shallow is blue, and an exaggerated arrow is longer" {
+  events = [relocated(at(0.0, 0.0, 10.0), at(0.0, 10.0, 3.0))]
+  picture = plot_of(events, Scales { ..plain_scales, exaggeration: 3.0 })
+  for y in 24..50 { expect picture.colour_at(50, y) == blue }
+  expect picture.colour_at(50, 20) != blank and picture.colour_at(50, 18) == blank
+}
+
+test "an event that didn't move is a grey dot, and one that failed is a cross" {
+  still = at(10.0, 10.0, 10.0)
+  picture = plot_of([relocated(still, still), failed(at(-10.0, -10.0, 10.0), :ambiguous)])
+  expect picture.colour_at(60, 40) == rgb(72.0, 72.0, 72.0)
+  expect picture.colour_at(42, 62) != blank and picture.colour_at(43, 60) == blank
+}
+
+test "events at other depths are left out" {
+  expect plot_of([relocated(at(0.0, 0.0, 9.0), at(20.0, 0.0, 10.0))]).ppm() == plot_of([]).ppm()
+}
+
+test "the shading is the lumps at the plot's depth" {
+  crust = lumpy(continent(), 5)
+  picture = draw(plain_scales, crust, [], [], 20.0)
+  for (x, y) in [(5, 5), (30, 80), (70, 20), (95, 60)] {
+    speed = F64(crust.velocity_at(2, at(F64(x) - 49.5, 49.5 - F64(y), 20.0)))
+    expect picture.colour_at(x, y).red.is_near(lump_colour((speed - 6.6) / 0.33).red, 0.51)
+  }
+}
+
+test "the view holds stations, events and nearby tips, but not a runaway's" {
+  stations = [Station { name: "A", east: -40.0, north: 0.0 }]
+  events = [
+    relocated(at(40.0, 10.0, 5.0), at(60.0, 10.0, 5.0)),
+    relocated(at(0.0, 0.0, 5.0), at(0.0, 900.0, 5.0)),
+  ]
+  scales = Scales(stations, events, 100, 1.0)
+  expect scales.west.is_near(-46.0, 1e-9) and scales.south.is_near(-51.0, 1e-9)
+  expect scales.span.is_near(112.0, 1e-9)
+}
+
+fn depth_errors(errors: [F64]) -> List<Event> {
+  errors.map(error => relocated(at(0.0, 0.0, 9.0), at(0.0, 0.0, 9.0 + error)))
+}
+
+expect full_colour_for(depth_errors([])) == 0.5
+expect full_colour_for(depth_errors([0.01, -0.02])) == 0.5
+expect full_colour_for(depth_errors([1.0, -3.0])) == 5.0
+expect full_colour_for(depth_errors(List.filled(20, 1.5) + [300.0])) == 2.0
+expect [0.15, 1.0, 2.1, 70.0].map(value => round_number(value)) == [0.2, 1.0, 5.0, 100.0]
