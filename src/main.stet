@@ -4,17 +4,20 @@ import io
 import system
 import ./crust { Crust, LumpSize, Lumps, Strength }
 import ./experiment
+import ./map
+import ./plot { Exaggeration }
 import ./study { Study }
 import ./tables
 
-// Shows how far hidden lumps in the crust pull earthquake locations off, and prints the errors as
-// CSV.
+// Maps how far hidden lumps in the crust pull earthquake locations off, and prints the errors.
 data Options {
-  study: cli.File,             // the model, the stations and the grid of true events
-  strength: Strength,          // the most that a velocity is perturbed, in percent
-  seed: u64 = 1,               // chooses the lumps
-  lump_size: LumpSize = 40.0,  // roughly the distance from one fast lump to the next
-  picks: cli.File?,            // save the arrival times as CSV
+  study: cli.File,                 // the model, the stations and the grid of true events
+  strength: Strength,              // the most that a velocity is perturbed, in percent
+  map: cli.File,                   // where to save the map, as PPM
+  seed: u64 = 1,                   // chooses the lumps
+  lump_size: LumpSize = 40.0,      // roughly the distance from one fast lump to the next
+  exaggerate: Exaggeration = 1.0,  // draw arrows this many times their real length
+  picks: cli.File?,                // save the arrival times as CSV
 }
 
 Options is cli.Cli {
@@ -46,13 +49,23 @@ fn write(path: Path?, contents: [u8]) {
 }
 
 fn run(options: Options) {
-  Study { model, network, grid } = read_study(options.study)
-  if options.picks is some(file) { refuse_same_file(file, options.study) }
+  given = read_study(options.study)
+  refuse_same_file(options.map, options.study)
+  if options.picks is some(file) {
+    refuse_same_file(file, options.study)
+    refuse_same_file(file, options.map)
+  }
 
   lumps = Lumps { strength: options.strength, size: options.lump_size, seed: options.seed }
-  events = experiment.run(Crust { model, lumps }, network, grid.events())
+  crust = Crust { model: given.model, lumps }
+  events = experiment.run(crust, given.network, given.grid.events())
 
-  if options.picks is some(file) { write(file.path(), tables.picks(network.stations, events)) }
+  write(options.map.path(), map.draw(given, crust, events, options.exaggerate).ppm())
+  if options.picks is some(file) {
+    refuse_same_file(file, options.map)  // The first test passes if neither exists yet.
+    write(file.path(), tables.picks(given.network.stations, events))
+  }
+
   write(none, tables.errors(events))
   io.print_error(tables.summary(events))
 }
