@@ -27,8 +27,9 @@ fn read_coordinate(word: Str) -> Coordinate {
   fail mistake("expected a position from -20000 to 20000 km, but got {word}")
 }
 
+// It's read to the micrometre, since a ray can't be aimed through a layer that's vanishingly thin.
 fn read_depth(word: Str) -> Depth {
-  if word.to_float() is some(km) and Depth.of(km) is some(depth) { return depth }
+  if word.to_float() is some(km) and Depth.of(km.round_to(9)) is some(depth) { return depth }
   fail mistake("expected a depth from 0 to 6371 km, but got {word}")
 }
 

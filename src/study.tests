@@ -43,6 +43,8 @@ expect complaint(4, "station A 1") == "4: expected `station NAME EAST NORTH`"
 expect complaint(4, "station ABC 0 0") == "5: there's already a station named ABC"
 expect complaint(4, "floor 3") == "4: there's already a `floor` line"
 expect complaint(4, "layer 10 3") == "each layer has to start below the one before it"
+expect complaint(3, "layer 1e-320 5") == "each layer has to start below the one before it"
+expect complaint(9, "grid depth {each("NaN", "1e308")}").starts_with("9: expected a depth")
 expect complaint(4, "layer 30 3") == "a layer is slower than the floor"
 expect complaint(4, "layer 30 8000").starts_with("4: expected a velocity from 0.001 to 100 km/s")
 expect complaint(1, "floor 0").starts_with("1: expected a velocity")
