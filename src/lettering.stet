@@ -42,7 +42,7 @@ table strokes(letter: Char) -> Str {
   '8'  => "13040516364544331302011030414233"
   '9'  => "10304145361605031242"
   '.'  => "2020"
-  ','  => "2110"
+  ','  => "222100"
   ':'  => "2121 2424"
   '-'  => "0343"
   '_'  => "0040"

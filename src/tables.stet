@@ -80,9 +80,10 @@ fn median(values: [F64]) -> F64 {
 
 pub fn summary(events: [Event]) -> Text {
   mislocations = events.filter_map(event => event.mislocation())
-  count = "{mislocations.size} of {events.size.with_noun("event", "events")} relocated"
+  count =
+    "{mislocations.size.with_commas()} of {events.size.with_noun("event", "events")} relocated"
   if mislocations.is_empty() { return count }
   across = median(mislocations.map(error => error.east.hypot(error.north)))
   down = median(mislocations.map(error => error.depth.abs()))
-  "{count}, median error {fixed(across, 2)} km in epicentre and {fixed(down, 2)} km in depth"
+  "{count}, median error {fixed(across, 2)} km across and {fixed(down, 2)} km in depth"
 }

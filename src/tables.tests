@@ -30,6 +30,7 @@ test "picks are listed by event and then by time" {
 }
 
 expect summary(events())
-  == "2 of 3 events relocated, median error 2.50 km in epicentre and 1.00 km in depth"
+  == "2 of 3 events relocated, median error 2.50 km across and 1.00 km in depth"
 
 expect summary(events()[1..2]) == "0 of 1 event relocated"
+expect summary(List.filled(1500, events()[0])).starts_with("1,500 of 1,500 events relocated")
