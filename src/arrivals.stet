@@ -75,8 +75,33 @@ pub fn record(crust: Crust, network: Network, event: Point) -> Picks {
   // There are as many picks as there are stations in range.
   claim result.list.size == network.stations.count(station => network.records(station, event))
 
+  // Each station in range has one pick, and no other station has any.
+  claim every index, station in network.stations {
+    result.list.count(pick => pick.station == index)
+      == if network.records(station, event) { 1 } else { 0 }
+  }
+
+  // Each pick is the time from this event to the station that it names.
+  claim every pick in result.list {
+    pick.station < network.stations.size
+      and pick.ms == travel_ms(crust, event, network.stations[pick.station].point())
+  }
+
+  // Picks that tie are in the stations' order.
+  claim every i in 1..result.list.size {
+    (before, after) = (result.list[i - 1], result.list[i])
+    if before.ms == after.ms { before.station < after.station }
+  }
+
   var picks = List<Pick>()
   for index, station in network.stations {
+    invariant every pick in picks { pick.station < index }
+    invariant every i in 0..picks.size, j in 0..i { picks[j].station < picks[i].station }
+    invariant every other, earlier in network.stations {
+      picks.count(pick => pick.station == other)
+        == if other < index and network.records(earlier, event) { 1 } else { 0 }
+    }
+
     if network.records(station, event) {
       picks.push(Pick { station: index, ms: travel_ms(crust, event, station.point()) })
     }

@@ -20,6 +20,20 @@ test "a station that's out of range makes no pick" {
   expect timed(record(lumpy(half_space(), 0), network, at(0.0, 0.0, 40.0))) == [(1, 10_000)]
 }
 
+// The claims on `record` call `records` too, so they would share a mistake in it.
+test "the range is from the epicentre, whatever the depth, and includes its edge" {
+  (east, north, range) = (each(-6..=6), each(-6..=6), each(1, 5, 6))
+  network = Network { ..network_of([(7.0, -2.0)]), range: F64(range) }
+  event = at(F64(7 + east), F64(north - 2), each(0.0, 30.0))
+  expect network.records(network.stations[0], event)
+    == (east * east + north * north <= range * range)
+}
+
+test "with no range, a station records an event however far away" {
+  network = network_of([(-20_000.0, -20_000.0)])
+  expect network.records(network.stations[0], at(20_000.0, 20_000.0, 6371.0))
+}
+
 test "a time is within the strength of the plain model's" (
   east: i8,
   north: i8,

@@ -23,6 +23,9 @@ pub fn run(crust: Crust, network: Network, truths: [Point]) -> List<Event> uses 
   claim result.size == truths.size
   claim every i in 0..truths.size { identical(result[i].truth, truths[i]) }
 
+  // An event's picks are those that the network records of that event.
+  claim every event in result { event.picks == arrivals.record(crust, network, event.truth) }
+
   // Too few stations is the reason exactly when fewer than four are in range.
   claim every event in result {
     (event.outcome is :failed(:too_few_stations))
