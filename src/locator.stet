@@ -19,6 +19,9 @@ const least_picks = 4
 // Two fits that are this far apart are different answers.
 const distinct_km = 1.0
 
+// Two fits that are this near are the same one.
+const same_km = 0.001
+
 // The most that rounding to a whole millisecond changes a pick, in seconds.
 const pick_rounding = 0.0005
 
@@ -49,8 +52,12 @@ fn depth_in(model: Model, layer: Size, share: F64) -> F64 {
 
 // Finds the epicentre before freeing the depth, which would otherwise leave its layer at once.
 fn Search.try_start(edit self, start: Hypocentre) {
-  held = @descend_from(start, :held)
-  _ = @descend_from(held.hypocentre, :free)
+  held = @descend_from(start, :held).hypocentre
+
+  // Starts at one depth often meet, and there's no need to go on from the same place twice.
+  earlier = @fits[..@fits.size - 1]
+  if earlier.any(fit => fit.hypocentre.point.distance_to(held.point) < same_km) { return }
+  _ = @descend_from(held, :free)
 }
 
 // With few picks to spare, far-apart places can fit equally well, and each start is cheap.
@@ -88,6 +95,19 @@ fn Search.try_depths(edit self) {
   }
 }
 
+// Scans along the line from the first station through the best epicentre so far. The bearing is
+// well known, but the distance has a valley for each mix of direct rays and head waves. Those of a
+// shallow event are too narrow for the spiral, so this looks along the surface too.
+fn Search.try_distances(edit self) {
+  (first, best) = (@readings[0].station, @best().hypocentre)
+  for depth in [0.0, best.point.depth] {
+    for share in [0.25, 0.5, 0.7, 0.85, 1.2, 1.5, 2.0] {
+      start = Hypocentre { ..best, point: first + (best.point - first) * share }
+      @try_start(at_depth(start, depth))
+    }
+  }
+}
+
 const max_probes = 10
 
 // Holds the depth a little above and below the best fit's, and moves on for as long as that helps.
@@ -118,6 +138,7 @@ fn best_outcome(model: Model, readings: [Reading]) -> Outcome {
   var search = Search { model, readings }
   search.try_spiral()
   search.try_depths()
+  search.try_distances()
   for reach in [2.0, 0.3, 0.05, 1.001 * distinct_km] { search.probe_depth(reach) }
 
   best = search.best()

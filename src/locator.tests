@@ -1,5 +1,5 @@
 import ./arrivals { Network, Pick }
-import ./crust { Strength }
+import ./crust { Crust, Lumps, Strength }
 import ./samples { at, continent, half_space, layered, lumpy, network_of, regional }
 import ./rays
 
@@ -54,6 +54,30 @@ test "a narrow valley in the misfit isn't missed" {
   expect outcome is :failed(:ambiguous) or is_near(outcome, event, 1.0)
 }
 
+// A search with no scan of the distance put these 32 km and 3 km from where they were.
+test "a shallow event outside the network comes back" {
+  (model, network, event) = each(
+    (
+      layered([(0.0, 5.15), (7.8, 5.69), (13.4, 5.73), (26.3, 5.54), (37.1, 5.64)]),
+      network_of([
+        (-52.6, -55.6),
+        (-54.4, -17.3),
+        (29.1, 18.0),
+        (-10.1, -47.6),
+        (-49.7, -12.6),
+        (-22.4, -49.5),
+      ]),
+      at(79.65, 15.0, 1.3),
+    ),
+    (
+      layered([(0.0, 4.47), (5.4, 5.22), (12.5, 5.88), (21.7, 6.05), (33.7, 6.71), (47.4, 7.17)]),
+      network_of([(4.9, 6.6), (4.9, -15.4), (20.2, 10.0), (8.3, 20.4), (-20.6, 4.6)]),
+      at(-24.45, 38.85, 0.0),
+    ),
+  )
+  expect is_near(relocate(model, network, event), event, 0.1)
+}
+
 // The residuals' root mean square at a place, with the origin time that suits it best.
 fn rms_at(model: Model, network: Network, picks: Picks, place: Point) -> F64 {
   delays = picks.list.map(pick => {
@@ -80,6 +104,26 @@ test "with lumps, no place on a grid around the event fits better than the answe
       }
     }
   }
+}
+
+// A search with no scan of the distance put it 9.5 km off, with twice the true location's rms.
+test "with lumps, an event on the surface fits at least as well as its true location" {
+  model = layered([(0.0, 4.35), (3.2, 5.14), (12.6, 5.62), (23.7, 6.21), (31.5, 7.15)], floor: 4.22)
+  network = network_of([
+    (1.5, 8.8),
+    (6.4, -3.3),
+    (6.1, 5.9),
+    (-5.1, -6.9),
+    (1.3, -8.6),
+    (7.7, -1.8),
+    (6.7, 0.8),
+  ])
+  event = at(-10.0, 10.0, 0.0)
+  lumps = Lumps { strength: 5, size: 10.0, seed: 173 }
+  picks = arrivals.record(Crust { model, lumps }, network, event)
+  outcome = locate(model, network.stations, picks)
+  expect outcome is :located(_, rms) and rms <= rms_at(model, network, picks, event)
+  expect is_near(outcome, event, 1.0)
 }
 
 test "the origin time is found, and not assumed" {
