@@ -108,13 +108,43 @@ pub fn each_ray(model: Model, depth: F64, distance: F64, visit: fn(Ray)) {
   }
 }
 
-pub fn first_ray(model: Model, depth: F64, distance: F64) -> Ray {
-  var first: Ray? = none
-  each_ray(model, depth, distance, ray => {
-    if first is not some(best) or ray.seconds < best.seconds { first = ray }
-  })
+// No direct ray takes less than this, which is the time of one that runs level in its fastest
+// layer.
+fn least_direct_seconds(model: Model, depth: F64, distance: F64) -> F64 {
+  slowness = 1.0 / fastest_above(model, depth)
+  var seconds = slowness * distance
+  for layer in 0..layers_above(model, depth) {
+    vertical = vertical_slowness(model.layers[layer].speed(), slowness)
+    seconds += model.thickness_above(layer, depth) * vertical
+  }
 
-  first else panic("some ray always arrives")
+  seconds
+}
+
+fn first_head_wave(model: Model, depth: F64, distance: F64) -> Ray? {
+  var first: Ray? = none
+  for refractor in 0..model.layers.size {
+    ray = head_wave(model, depth, distance, refractor) else continue
+    if first is not some(best) or ray.seconds < best.seconds { first = ray }
+  }
+
+  first
+}
+
+// The quickest of `each_ray`'s. Aiming the direct ray is most of the locator's work, so that's
+// skipped if it can't be first.
+pub fn first_ray(model: Model, depth: F64, distance: F64) -> Ray {
+  head = first_head_wave(model, depth, distance)
+    else return direct_ray(model, depth, distance) else panic("some ray always arrives")
+  if depth > surface_depth and head.seconds < least_direct_seconds(model, depth, distance) {
+    return head
+  }
+
+  if direct_ray(model, depth, distance) is some(ray) and ray.seconds <= head.seconds {
+    ray
+  } else {
+    head
+  }
 }
 
 // The path of a route that `each_ray` gave for these arguments, from the source to the station.

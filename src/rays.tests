@@ -95,6 +95,23 @@ test "the first ray is the quickest path" (
   expect seconds >= chain - 0.08
 }
 
+// The picks come from `each_ray`, and the locator's times from `first_ray`.
+test "the first ray is the quickest of all the rays" (
+  top_speed: Speed,
+  below: [(Thickness, Speed)],
+  depth: Tenths,
+) {
+  model = stacked(top_speed, below.first_items(20))
+  for distance in 0..=200 by 4 {
+    var quickest = F64.infinity()
+    each_ray(model, F64(depth) / 10.0, F64(distance), ray => {
+      quickest = min(quickest, ray.seconds)
+    })
+
+    expect first_ray(model, F64(depth) / 10.0, F64(distance)).seconds.is_near(quickest, 1e-9)
+  }
+}
+
 test "a ray's legs join the source to the station, and take the ray's time" (
   top_speed: Speed,
   below: [(Thickness, Speed)],
