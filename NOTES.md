@@ -5,6 +5,8 @@
   arrival. There are no S picks, which would tie depths down better.
 - **What if a layer is slower than the floor?** It couldn't keep both bounds, so the model is refused.
 - **Should the lumps bend rays?** They don't here. README.md gives the method and its limits.
+- **May the true location help the locator?** Here it can only turn an answer into a failure, and
+  never supplies one. Starting a search from it would save those few events, but no real network could.
 
 ## Rules that must always hold
 1. Every perturbed velocity is within the stated percentage of its layer's velocity.
@@ -12,7 +14,8 @@
 3. Arrival times are whole milliseconds, and each event's picks are listed in order of time.
 4. No event goes missing: each is relocated, or reported with the reason that it failed.
 5. The errors come from the lumps, and not from the tool: with a strength of 0, a relocated event
-   comes back to where it was, but for the rounding of its picks.
+   comes back to where it was, but for the rounding of its picks, and so to within a kilometre. At
+   any strength, its answer fits the picks as well as its true location does, but for that rounding.
 6. Each arrow runs from an event's true location to its computed one, in its depth error's colour.
 7. The same inputs and seed give the same map.
 

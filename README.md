@@ -46,15 +46,18 @@ means too deep. `rms_ms` is how badly the computed location fits the picks. `sta
   rounding. That happens if the stations are in a line. It also happens inside a good network, if
   the best fit is so shallow that every pick is the same head wave, and depth trades with origin time.
 - `did not converge`: the best fit was still moving, usually away from the network.
+- `missed the best fit`: the true location fits the picks better than the locator's answer, by more
+  than their rounding. That error would be the search's and not the lumps', so it isn't shown.
 
 ## The method, and its limits
 A pick is the first arrival among the direct ray and the head waves. Each is timed through the
 lumps along its path in the plain model. Rays aren't bent by the lumps, which is right to first
 order in the strength, so treat results for strong or small lumps as a sketch.
 
-The locator is Geiger's method, from many starting points. It can still miss the best fit, or a
-rival to it. In trials with four stations and no lumps, it misplaced about 1 event in 2,000 by some
-10 km. A run with `--strength 0` shows whether that affects your network.
+The locator is Geiger's method, from many starting points, and isn't told where the event was. It
+can still miss the best fit, or a rival to it. So each answer is then checked against the true
+location, and is reported as a failure if that fits better, or is a rival. With lumps, a third place
+could still fit better than both.
 
 ## What's proved, and what's tested
 Proved, for every input:

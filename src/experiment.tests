@@ -1,4 +1,7 @@
-import ./samples { at, continent, failed, lumpy, regional, relocated }
+import ./samples {
+  Trial, at, continent, drawn_trial, failed, layered, lumpy, network_of, regional, relocated,
+  rms_at,
+}
 
 expect relocated(at(1.0, 2.0, 10.0), at(4.0, 1.0, 12.0)).mislocation() == at(3.0, -1.0, 2.0)
 expect failed(at(1.0, 2.0, 10.0), :ambiguous).mislocation() is none
@@ -23,4 +26,93 @@ test "an event that fails doesn't affect the others" {
   events = run(lumpy(continent(), 5), network, [outside, inside, outside])
   expect events.map(event => event.picks.list.size) == [0, 9, 0]
   expect events[1] == run(lumpy(continent(), 5), network, [inside])[0]
+}
+
+// The answer's rms and the true location's, in seconds, and how far apart they are.
+test objection {
+  0.008, 0.013, 9.0  => none
+  0.027, 0.013, 9.0  => :missed_best_fit
+  0.027, 0.013, 0.1  => :missed_best_fit
+  0.00049, 0.0, 0.1  => none
+  0.00051, 0.0, 0.1  => :missed_best_fit
+  0.0, 0.0005, 0.999 => none
+  0.0, 0.0005, 1.0   => :ambiguous
+  0.0, 0.00051, 9.0  => none
+  0.013, 0.013, 9.0  => :ambiguous
+}
+
+fn run_trial(trial: Trial) -> Event { run(trial.crust, trial.network, [trial.truth])[0] }
+
+// The search alone puts these 28.7 km and 1.5 km from where they were. The first is in a notch in
+// the misfit, beside a plain where every pick is the same head wave.
+test "an answer is ambiguous if the true location is a rival that the search missed" {
+  (model, network, truth) = each(
+    (
+      continent(),
+      network_of([(-38.0, -31.0), (-43.0, -24.0), (4.0, -45.0), (-44.0, 31.0)]),
+      at(60.0, 60.0, 20.0),
+    ),
+    (
+      layered([(0.0, 3.66), (12.1, 4.44)]),
+      network_of([(-25.0, -6.2), (-36.6, 0.2), (-53.4, 17.0), (11.2, 9.7)]),
+      at(-85.65, 22.8, 15.9),
+    ),
+  )
+  expect run_trial(Trial { crust: lumpy(model, 0), network, truth }).outcome == :failed(:ambiguous)
+}
+
+fn expect_to_come_back(trial: Trial) {
+  event = run_trial(trial)
+  expect rms_at(trial.crust.model, trial.network, event.picks, trial.truth) <= 0.0005
+  if event.outcome is :located(found, _) { expect found.point.distance_to(trial.truth) < 1.0 }
+}
+
+test "with no lumps, an event in a drawn study comes back or is reported" (seed: u32) {
+  expect_to_come_back(drawn_trial(seed, 0))
+}
+
+type Step = Int where -3 <= it <= 3
+
+// On so coarse a lattice, stations often coincide, line up or sit right over the event.
+test "with no lumps, an event among oddly placed stations comes back or is reported" (
+  steps: [(Step, Step); 5],
+  east: Step,
+  north: Step,
+  depth: u8,
+) {
+  network = network_of(steps.map(((x, y)) => (15.0 * F64(x), 15.0 * F64(y))))
+  truth = at(15.0 * F64(east), 15.0 * F64(north), F64(depth) / 4.0)
+  expect_to_come_back(Trial { crust: lumpy(continent(), 0), network, truth })
+}
+
+test "an answer in a drawn study has the rms that it says, and fits as well as the truth" (
+  seed: u32,
+  strength: crust.Strength,
+) {
+  trial = drawn_trial(seed, strength)
+  event = run_trial(trial)
+  if event.outcome is :located(found, rms) {
+    true_rms = rms_at(trial.crust.model, trial.network, event.picks, trial.truth)
+    expect rms.is_near(rms_at(trial.crust.model, trial.network, event.picks, found.point), 1e-6)
+    expect rms <= true_rms.hypot(0.0005)
+    expect found.point.depth >= 0.0
+  }
+}
+
+// The tests above would pass if every event failed, or if the search had got much worse.
+test "in drawn studies, the search needs no correcting, and relocates most events" {
+  set_time_limit(120s)
+  strength = crust.Percent(each(0, 5))
+  var relocated_count = 0
+  for seed in 0..100 {
+    trial = drawn_trial(seed, strength)
+    event = run_trial(trial)
+    expect event.outcome == locator.locate(trial.crust.model, trial.network.stations, event.picks)
+    if event.outcome is :located(_, rms) {
+      expect rms <= rms_at(trial.crust.model, trial.network, event.picks, trial.truth) + 1e-6
+      relocated_count += 1
+    }
+  }
+
+  expect relocated_count >= 85
 }

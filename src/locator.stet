@@ -3,11 +3,13 @@
 import ./arrivals { Picks, Station }
 import ./geiger { DepthRule, Fit, Hypocentre, Reading }
 import ./model { Model, Point }
+import ./rays
 
 pub table Failure  | reason: Str {
   too_few_stations | "too few stations"
   no_convergence   | "did not converge"
   ambiguous        | "ambiguous location"
+  missed_best_fit  | "missed the best fit"
 }
 
 // `rms` is the root mean square of the residuals, in seconds.
@@ -17,13 +19,13 @@ pub type Outcome = located(hypocentre: Hypocentre, rms: F64) | failed(Failure)
 const least_picks = 4
 
 // Two fits that are this far apart are different answers.
-const distinct_km = 1.0
+pub const distinct_km = 1.0
 
 // Two fits that are this near are the same one.
 const same_km = 0.001
 
 // The most that rounding to a whole millisecond changes a pick, in seconds.
-const pick_rounding = 0.0005
+pub const pick_rounding = 0.0005
 
 // Every fit that has been tried. Layers give the misfit several valleys, and creases at which a
 // descent can stall, so one descent isn't enough.
@@ -152,6 +154,17 @@ fn readings_of(stations: [Station], picks: Picks) -> List<Reading> {
     station: stations[pick.station].point(),
     seconds: F64(pick.ms) / 1000.0,
   })
+}
+
+// The root mean square of the residuals at a place, with the origin time that suits it best.
+pub fn rms_of_place(model: Model, stations: [Station], picks: Picks, place: Point) -> F64 {
+  origins = readings_of(stations, picks).map(reading => {
+    reading.seconds
+      - rays.first_ray(model, place.depth, reading.station.distance_across(place)).seconds
+  })
+
+  origin = origins.sum() / F64(origins.size)
+  (origins.sum(time => (time - origin).powi(2)) / F64(origins.size)).sqrt()
 }
 
 pub fn locate(model: Model, stations: [Station], picks: Picks) -> Outcome {

@@ -1,7 +1,6 @@
 import ./arrivals { Network, Pick }
 import ./crust { Crust, Lumps, Strength }
-import ./samples { at, continent, half_space, layered, lumpy, network_of, regional }
-import ./rays
+import ./samples { at, continent, half_space, layered, lumpy, network_of, regional, rms_at }
 
 fn relocate(model: Model, network: Network, event: Point, strength: Strength = 0) -> Outcome {
   locate(model, network.stations, arrivals.record(lumpy(model, strength), network, event))
@@ -76,17 +75,6 @@ test "a shallow event outside the network comes back" {
     ),
   )
   expect is_near(relocate(model, network, event), event, 0.1)
-}
-
-// The residuals' root mean square at a place, with the origin time that suits it best.
-fn rms_at(model: Model, network: Network, picks: Picks, place: Point) -> F64 {
-  delays = picks.list.map(pick => {
-    distance = place.distance_across(network.stations[pick.station].point())
-    F64(pick.ms) / 1000.0 - rays.first_ray(model, place.depth, distance).seconds
-  })
-
-  mean = delays.sum() / F64(delays.size)
-  (delays.sum(delay => (delay - mean) * (delay - mean)) / F64(delays.size)).sqrt()
 }
 
 test "with lumps, no place on a grid around the event fits better than the answer" {

@@ -1,11 +1,13 @@
 // Models and networks that several modules' tests share.
+import random
 import ./arrivals { Network, Picks, Station }
 import ./canvas { Canvas }
 import ./crust { Crust, Lumps, Strength }
 import ./experiment { Event }
 import ./geiger { Hypocentre }
 import ./locator { Failure }
-import ./model { Coordinate, Depth, Layer, Model, Point, RockVelocity }
+import ./model { Coordinate, Depth, Layer, Model, Point, RockVelocity, Velocity }
+import ./rays
 
 pub fn layered(layers: [(Depth, RockVelocity)], floor: RockVelocity = 1) -> Model {
   Model(layers.map(((top, velocity)) => Layer { top, velocity }), floor)
@@ -41,6 +43,54 @@ pub fn regional() -> Network {
     (-57.0, -6.0),
     (-22.0, -14.0),
   ])
+}
+
+pub data Trial { crust: Crust, network: Network, truth: Point }
+
+// From one layer to six. About one in four is slower than the one above it.
+fn drawn_model(edit rng: random.Rng) -> Model {
+  var layers = List<Layer>(), top = 0.0, hundredths = rng.between(300, 550)
+  for _ in 0..rng.between(1, 6) {
+    layers.push(Layer { top, velocity: Velocity.units(hundredths * 10_000) })
+    top += F64(rng.between(10, 150)) / 10.0
+    hundredths = max(hundredths + rng.between(-40, 130), 200)
+  }
+
+  Model(layers, 2)
+}
+
+// A study of one event. It leans toward the hard ones: few stations, an event outside the network,
+// and one on the surface or on a boundary.
+pub fn drawn_trial(seed: Int, strength: Strength) -> Trial {
+  var rng = random.new(seed)
+  model = drawn_model(edit rng)
+  reach = [100, 300, 600][rng.below(3)]
+  var places = List<(Coordinate, Coordinate)>()
+  for _ in 0..[4, 4, 5, 5, 6, 7, 9, 12][rng.below(8)] {
+    places.push((F64(rng.between(-reach, reach)) / 10.0, F64(rng.between(-reach, reach)) / 10.0))
+  }
+
+  depth = match rng.below(8) {
+    0 => 0.0
+    1 => model.layers[rng.below(model.layers.size)].top
+    else => F64(rng.below(400)) / 10.0
+  }
+
+  truth = at(F64(rng.between(-reach, reach)) * 0.15, F64(rng.between(-reach, reach)) * 0.15, depth)
+  lumps = Lumps { strength, size: F64(rng.between(10, 60)), seed: rng.next() }
+  Trial { crust: Crust { model, lumps }, network: network_of(places), truth }
+}
+
+// The residuals' root mean square at a place, with the origin time that suits it best.
+// It's kept apart from the locator's own, so that one slip can't change both.
+pub fn rms_at(model: Model, network: Network, picks: Picks, place: Point) -> F64 {
+  delays = picks.list.map(pick => {
+    distance = place.distance_across(network.stations[pick.station].point())
+    F64(pick.ms) / 1000.0 - rays.first_ray(model, place.depth, distance).seconds
+  })
+
+  mean = delays.sum() / F64(delays.size)
+  (delays.sum(delay => (delay - mean) * (delay - mean)) / F64(delays.size)).sqrt()
 }
 
 pub fn relocated(truth: Point, found: Point, time: F64 = 0.0, rms: F64 = 0.0) -> Event {

@@ -1,4 +1,5 @@
 import ./arrivals { Pick, Picks }
+import ./locator { Failure }
 import ./samples { at, failed, relocated }
 
 fn events() -> List<Event> {
@@ -18,6 +19,16 @@ test "every event has a row, with its errors or its reason" {
     "1,10.000,-5.000,8.000,2,relocated,3.000,-4.000,-1.500,5.000,120,32",
     "2,0.000,0.000,8.000,0,too few stations,,,,,,",
     "3,0.000,1.000,2.000,0,relocated,0.000,0.000,0.500,0.000,0,0",
+  ]
+}
+
+test "each failure has its own reason" {
+  rows = errors(Failure.all.map(failure => failed(at(0.0, 0.0, 8.0), failure))).lines()
+  expect rows[1..] == [
+    "1,0.000,0.000,8.000,0,too few stations,,,,,,",
+    "2,0.000,0.000,8.000,0,did not converge,,,,,,",
+    "3,0.000,0.000,8.000,0,ambiguous location,,,,,,",
+    "4,0.000,0.000,8.000,0,missed the best fit,,,,,,",
   ]
 }
 
