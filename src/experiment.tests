@@ -61,6 +61,14 @@ test "an answer is ambiguous if the true location is a rival that the search mis
   expect run_trial(Trial { crust: lumpy(model, 0), network, truth }).outcome == :failed(:ambiguous)
 }
 
+// The search alone puts it 1.6 km from where it was, with an rms of 5 ms.
+test "an answer that fits worse than the true location is reported as a miss" {
+  model = layered([(0.0, 5.02), (9.5, 6.25), (23.6, 6.43), (25.5, 6.41), (28.9, 6.67)])
+  network = network_of([(28.1, -10.9), (19.0, -17.4), (17.4, -15.9), (-9.5, 5.9)])
+  trial = Trial { crust: lumpy(model, 0), network, truth: at(1.2, 3.45, 8.3) }
+  expect run_trial(trial).outcome == :failed(:missed_best_fit)
+}
+
 fn expect_to_come_back(trial: Trial) {
   event = run_trial(trial)
   expect rms_at(trial.crust.model, trial.network, event.picks, trial.truth) <= 0.0005
