@@ -34,6 +34,12 @@ fn perturb(plain: RockVelocity, floor: RockVelocity, strength: Strength, swing: 
   claim is_within(result, plain, strength)
   claim result >= floor
 
+  // The bounds are no tighter than was asked: a full swing comes within one unit of each.
+  claim if swing == full_swing { not is_within(result + 0.000001, plain, strength) }
+  claim if swing == -full_swing {
+    result == floor or not is_within(result - 0.000001, plain, strength)
+  }
+
   largest_change = plain.units * strength.units / 10_000
   max(Velocity.units(plain.units + largest_change * swing / full_swing), floor)
 }

@@ -41,6 +41,11 @@ pub table ModelError | message: Str {
 }
 
 pub fn Model.new(take layers: List<Layer>, floor: RockVelocity) -> Model {
+  // The velocities are bounded about the layers and the floor that were given.
+  claim if succeeds {
+    identical(result.layers, old layers) and result.floor == floor
+  }
+
   if layers.is_empty() or layers[0].top != 0.0 { fail ModelError.no_surface_layer }
   for i in 1..layers.size {
     if not (layers[i - 1].top < layers[i].top) { fail ModelError.out_of_order }

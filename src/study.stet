@@ -7,6 +7,16 @@ pub data Study { model: Model, network: Network, grid: Grid }
 
 // The shallowest come first, and at each depth they go row by row from the south-west corner.
 pub fn Grid.events(self) -> List<Point> {
+  // Every place on the grid is an event, in its turn, and there are no others.
+  claim identical(
+    result,
+    @depths.flat_map(depth => @norths.flat_map(north => @easts.map(east => Point {
+      east,
+      north,
+      depth,
+    }))),
+  )
+
   var events = List<Point>()
   for depth in @depths {
     for north in @norths {
