@@ -43,6 +43,54 @@ test "with no lumps, the picks are the plain model's and there's no error" with 
   })
 }
 
+type Km = Int where -30 <= it <= 30
+type Range = Int where 20 <= it <= 80
+
+// An event's picks in a half-space of 5 km/s, as each one's time and station. Rays there are
+// straight.
+fn straight_picks(
+  stations: [(Km, Km)],
+  range: Int,
+  east: Int,
+  north: Int,
+  depth: Int,
+) -> List<(Int, Int)> {
+  var picks = List<(Int, Int)>()
+  for index, (x, y) in stations {
+    across_squared = (x - east).pow(2) + (y - north).pow(2)
+    if across_squared > range * range { continue }
+    ms = 200.0 * F64(across_squared + depth * depth).sqrt()
+    picks.push((ms.round().to_int() else panic("it's finite"), index))
+  }
+
+  picks.sorted()
+}
+
+test "every event of a drawn study has its row, and is listed with its own picks" (
+  stations: [(Km, Km); 6],
+  range: Range,
+) with scenarios {
+  with_tool(() => {
+    var text = "floor 4\nlayer 0 5\nrange {range}\n"
+    text.add("grid east -20 20 3\ngrid north -5 15 2\ngrid depth 0 9 2\n")
+    for index, (east, north) in stations { text.add("station S{index} {east} {north}\n") }
+    write_file("drawn", text)
+    rows = run_mapping("drawn --strength 0 --picks picks.csv").stdout.lines().map(row => Text(row))
+    expect rows.size == 13
+
+    var listing = "event,station,arrival_ms\n"
+    for index, row in rows[1..] {
+      (east, north, depth) = ([-20, 0, 20][index % 3], [-5, 15][index / 3 % 2], [0, 9][index / 6])
+      picks = straight_picks(stations, range, east, north, depth)
+      for (ms, station) in picks { listing.add("{index + 1},S{station},{ms}\n") }
+      expect row.starts_with("{index + 1},{east}.000,{north}.000,{depth}.000,{picks.size},")
+      expect row.contains("too few stations") == (picks.size < 4)
+    }
+
+    expect read_file("picks.csv") == listing
+  })
+}
+
 test "the strength, the seed and the lumps' size each change the errors" with scenarios {
   with_tool(() => {
     first = run_mapping("study --strength 5 --seed 2")
@@ -70,6 +118,54 @@ test "the same inputs and seed give the same map" with scenarios {
     expect map_of("--strength 5 --seed 3") != first
     expect map_of("--strength 5 --seed 2 --exaggerate 4") != first
     expect map_of("--strength 5 --seed 2") == first
+  })
+}
+
+// The stations fix the view, at 112 km across with the origin in its middle.
+const square_study = """
+  floor 4
+  layer 0 5
+  station A -50 -50
+  station B 50 -50
+  station C 50 50
+  station D -50 50
+  station E 0 5
+  station F -10 -40
+  grid east -25 25 2
+  grid north -20 25 2
+  grid depth 12 25 2
+  """
+
+// The red and the blue of the pixel at a place, in one of that study's two plots.
+fn red_and_blue(ppm: [u8], plot_index: Int, east: F64, north: F64) -> (Int, Int) {
+  x = 72 + 736 * plot_index + ((56.0 + east) / 112.0 * 640.0).to_int_clamped()
+  y = 138 + ((56.0 - north) / 112.0 * 640.0).to_int_clamped()
+  start = "P6\n1472 964\n255\n".size + 3 * (1472 * y + x)
+  (Int(ppm[start]), Int(ppm[start + 2]))
+}
+
+test "each row of the table is an arrow on the saved map" with scenarios {
+  with_tool(() => {
+    write_file("square", square_study)
+    result = run_mapping("square --strength 6 --seed {each(1, 2)} --exaggerate 8")
+    ppm = read_file_bytes("map.ppm") else panic("the map was saved")
+    expect ppm.starts_with("P6\n1472 964\n255\n") and result.stdout.lines().size == 9
+    for index, row in result.stdout.lines()[1..] {
+      [_, east, north, _, _, east_error, north_error, depth_error, ..] =
+        row.split(',').filter_map(cell => cell.to_float()) else panic("every event is relocated")
+      for share in [0.0, 0.4, 0.8, 1.3] {
+        (red, blue) = red_and_blue(
+          ppm,
+          index / 4,
+          east + share * 8.0 * east_error,
+          north + share * 8.0 * north_error,
+        )
+
+        // An arrow always has little red or little blue, and the shading has plenty of both.
+        expect (min(red, blue) < 120) == (share < 1.0)
+        if share < 1.0 { expect (red > blue) == (depth_error > 0.0) }
+      }
+    }
   })
 }
 

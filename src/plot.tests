@@ -36,6 +36,35 @@ test "north is up, too shallow is blue, and an exaggerated arrow is longer" {
   expect picture.colour_at(50, 20) != blank and picture.colour_at(50, 18) == blank
 }
 
+type Offset = Int where -45 <= it <= 45
+
+test "any arrow joins its two ends, in its depth error's colour" (
+  tail: (Offset, Offset),
+  tip: (Offset, Offset),
+  quarters: i8,
+) {
+  // Both ends are at the centres of pixels, and `quarters` is the depth error in quarters of a km.
+  truth = at(F64(tail.0) + 0.5, F64(tail.1) - 0.5, 10.0)
+  found = at(F64(tip.0) + 0.5, F64(tip.1) - 0.5, 10.0 + F64(quarters) / 4.0)
+  picture = plot_of([relocated(truth, found)])
+  strongest = if quarters < 0 { blue } else { red }
+  colour = rgb(72.0, 72.0, 72.0).mix(strongest, min(F64(quarters).abs() / 8.0, 1.0))
+  painted = picture.colour_at(50 + tail.0, 50 - tail.1) - colour
+  expect painted.red.abs() <= 0.5 and painted.green.abs() <= 0.5 and painted.blue.abs() <= 0.5
+
+  // The line between them is painted, and nothing is that's more than a dot's width out of the way.
+  length = truth.distance_across(found)
+  expect picture.colour_at(50 + tip.0, 50 - tip.1) != blank
+  for y in 0..100 {
+    for x in 0..100 {
+      place = at(F64(x) - 49.5, 49.5 - F64(y), 0.0)
+      detour = place.distance_across(truth) + place.distance_across(found) - length
+      if detour < 0.001 { expect picture.colour_at(x, y) != blank }
+      if detour > 6.5 { expect picture.colour_at(x, y) == blank }
+    }
+  }
+}
+
 test "an event that didn't move is a grey dot, and one that failed is a cross" {
   still = at(10.0, 10.0, 10.0)
   picture = plot_of([relocated(still, still), failed(at(-10.0, -10.0, 10.0), :ambiguous)])
