@@ -49,6 +49,13 @@ fn write(path: Path?, contents: [u8]) {
 }
 
 fn run(options: Options) {
+  // The bounds on a velocity are those of the strength that was asked for, and of the study's
+  // model.
+  claim before experiment.run(crust, _, _) {
+    crust.lumps.strength == options.strength
+      and any read_study(_) returned loaded { identical(crust.model, loaded.model) }
+  }
+
   given = read_study(options.study)
   refuse_same_file(options.map, options.study)
   if options.picks is some(file) {

@@ -121,6 +121,24 @@ test "the same inputs and seed give the same map" with scenarios {
   })
 }
 
+test "the options are used as given, and have the defaults that README.md says" with scenarios {
+  with_tool(() => {
+    (options, lumps, exaggeration) = each(
+      ("--strength 5", Lumps { strength: 5, size: 40.0, seed: 1 }, 1.0),
+      (
+        "--strength 7.25 --lump-size 13 --seed 9 --exaggerate 2.5",
+        Lumps { strength: 7.25, size: 13.0, seed: 9 },
+        2.5,
+      ),
+    )
+    given = study.parse(small_study)
+    crust = Crust { model: given.model, lumps }
+    events = experiment.run(crust, given.network, given.grid.events())
+    expect run_mapping("study {options}").stdout == tables.errors(events)
+    expect read_file_bytes("map.ppm") == map.draw(given, crust, events, exaggeration).ppm()
+  })
+}
+
 // The stations fix the view, at 112 km across with the origin in its middle.
 const square_study = """
   floor 4

@@ -21,6 +21,11 @@ test "a study is read, whatever its line endings" {
   expect study.grid == Grid { easts: [-10.0, 0.0, 10.0], norths: [4.0], depths: [0.0, 5.0] }
 }
 
+test "stations keep the file's order, which settles ties between picks" {
+  study = parse(lines.join("\n") + "\nstation Z 0 0\nstation AA 1 1")
+  expect study.network.stations.map(station => station.name) == ["ABC", "Z", "AA"]
+}
+
 test "a grid's events go by depth, then north, then east" {
   events = Grid { easts: [1.0, 2.0], norths: [3.0, 4.0], depths: [5.0, 6.0] }.events()
   expect events.size == 8 and events[0] == at(1.0, 3.0, 5.0) and events[1] == at(2.0, 3.0, 5.0)
@@ -59,6 +64,7 @@ expect complaint(7, "grid east 1 2 1") == "7: expected a count of 2 or more, but
 expect complaint(9, "grid depth -1") == "9: expected a depth from 0 to 6371 km, but got -1"
 expect complaint(1, "") == "there's no `floor` line"
 expect complaint(8, "") == "there's no `grid north` line"
+expect complaint(9, "") == "there's no `grid depth` line"
 expect complaint(6, "") == "nothing"
 
 test "a damaged study is read or refused, and never panics" (position: u16, new_byte: u8?) {
