@@ -75,3 +75,21 @@ test "a head wave meets the lumps on its way down, along and up" {
     + finely_summed(crust, 0, exit, station)
   expect travel_seconds(crust, event, station).is_near(expected, 5e-4)
 }
+
+test "near the crossover, the lumps decide which ray is first" {
+  // In the plain model, these two arrive within 50 ms of each other.
+  (event, station) = (at(0.0, 0.0, 4.0), at(23.5, 0.0, 0.0))
+  (entry, exit) = (at(3.0, 0.0, 8.0), at(17.5, 0.0, 8.0))
+  var direct_wins = 0
+  for seed in 0..20 {
+    crust = lumpy(layered([(0.0, 3), (8.0, 5)]), 10, u64(seed))
+    direct = finely_summed(crust, 0, event, station)
+    head = finely_summed(crust, 0, event, entry)
+      + finely_summed(crust, 1, entry, exit)
+      + finely_summed(crust, 0, exit, station)
+    expect travel_seconds(crust, event, station).is_near(min(direct, head), 5e-4)
+    if direct < head { direct_wins += 1 }
+  }
+
+  expect 0 < direct_wins < 20
+}

@@ -1,6 +1,8 @@
 import ./arrivals { Network, Pick }
 import ./crust { Crust, Lumps, Strength }
-import ./samples { at, continent, half_space, layered, lumpy, network_of, regional, rms_at }
+import ./samples {
+  at, continent, drawn_trial, half_space, layered, lumpy, network_of, regional, rms_at,
+}
 
 fn relocate(model: Model, network: Network, event: Point, strength: Strength = 0) -> Outcome {
   locate(model, network.stations, arrivals.record(lumpy(model, strength), network, event))
@@ -51,6 +53,14 @@ test "a narrow valley in the misfit isn't missed" {
   )
   outcome = relocate(continent(), network, event)
   expect outcome is :failed(:ambiguous) or is_near(outcome, event, 1.0)
+}
+
+// With only the 32 starts that more picks get, this was put 2.6 km from where it was.
+test "few picks get a wider search" {
+  model = layered([(0.0, 4.62), (10.3, 5.87), (11.8, 6.01), (25.7, 7.14)])
+  network = network_of([(7.4, -2.8), (6.3, -3.4), (-5.5, 6.8), (-2.0, 9.4), (-5.6, -2.4)])
+  event = at(-13.2, -2.85, 10.0)
+  expect is_near(relocate(model, network, event), event, 1.0)
 }
 
 // A search with no scan of the distance put these 32 km and 3 km from where they were.
@@ -112,6 +122,45 @@ test "with lumps, an event on the surface fits at least as well as its true loca
   outcome = locate(model, network.stations, picks)
   expect outcome is :located(_, rms) and rms <= rms_at(model, network, picks, event)
   expect is_near(outcome, event, 1.0)
+}
+
+// The experiment's check and its claim both call `rms_of_place`, so they would share a mistake in
+// it.
+test "any place's rms is that of its residuals about their mean" (seed: u32, strength: Strength) {
+  trial = drawn_trial(seed, strength)
+  (model, network) = (trial.crust.model, trial.network)
+  picks = arrivals.record(trial.crust, network, trial.truth)
+  for place in [trial.truth, at(3.0, -8.0, 11.0)] {
+    expect rms_of_place(model, network.stations, picks, place)
+      .is_near(rms_at(model, network, picks, place), 1e-9)
+  }
+}
+
+// Whether a fit `km` deeper than the best of four picks is a rival, if its misfit is more by
+// `ms_squared`.
+fn is_rival(km: F64, ms_squared: F64) -> Bool {
+  best = Fit {
+    hypocentre: Hypocentre { point: at(0.0, 0.0, 5.0), time: 0.0 },
+    misfit: 0.01,
+    is_settled: true,
+  }
+
+  other = Fit {
+    ..best,
+    hypocentre: at_depth(best.hypocentre, 5.0 + km),
+    misfit: 0.01 + ms_squared / 1e6,
+  }
+
+  model = half_space()
+  readings = List.filled(4, Reading { station: at(0.0, 0.0, 0.0), seconds: 1.0 })
+  Search { model, readings, fits: [best, other] }.has_rival(best)
+}
+
+// Rounding four picks can add up to 1 square millisecond.
+test is_rival {
+  1.0, 0.99  => true
+  50.0, 1.01 => false
+  0.99, 0.0  => false
 }
 
 test "the origin time is found, and not assumed" {
