@@ -29,3 +29,47 @@ test "each depth's events are in their own plot" {
     expect picture.colour_at(x + 50, y).red.is_near(plot.depth_colour(errors[i] / 2.0).red, 0.5)
   }
 }
+
+// One plot, whose corner is at (72, 138) and whose side is 840. It shows from -6 to 106 km east and
+// from -86 to 26 km north, at 7.5 pixels to the kilometre. Its one event is 1.5 km too deep.
+fn lopsided_map() -> Canvas {
+  study = Study {
+    model: half_space(),
+    network: network_of([(0.0, -80.0), (100.0, 20.0)]),
+    grid: Grid { easts: [40.0], norths: [-20.0], depths: [7.0] },
+  }
+
+  draw(study, lumpy(half_space(), 0), [relocated(at(40.0, -20.0, 7.0), at(60.0, -20.0, 8.5))], 1.0)
+}
+
+// Whether every pixel that this label would fill is dark in the picture.
+fn has_label(picture: Canvas, text: Str, anchor: Spot, align: Align, height: F64 = 10.0) -> Bool {
+  var alone = Canvas(picture.width, picture.height, paper)
+  label(edit alone, text, anchor, align, height)
+  var inked = 0
+  for y in anchor.y.to_int_clamped() - 8..anchor.y.to_int_clamped() + 8 {
+    for x in 0..picture.width {
+      if alone.colour_at(x, y).red >= 128.0 { continue }
+      if picture.colour_at(x, y).red >= 128.0 { return false }
+      inked += 1
+    }
+  }
+
+  inked > 0
+}
+
+test "an arrow's ends can be read off the axes, and its true depth off the title" {
+  picture = lopsided_map()
+  for x in [417, 555] { expect picture.colour_at(x, 483).red.is_near(198.0, 0.5) }
+  expect has_label(picture, "40", vec2(417.0, 994.0), :centre)
+  expect has_label(picture, "60", vec2(567.0, 994.0), :centre)
+  expect has_label(picture, "-20", vec2(65.0, 483.0), :right)
+  expect has_label(picture, "true depth 7 km", vec2(492.0, 122.0), :centre, 12.0)
+}
+
+test "the key gives blue as too shallow and red as too deep, at the arrows' scale" {
+  picture = lopsided_map()
+  expect picture.colour_at(73, 1105).blue > 250.0 and picture.colour_at(450, 1105).red > 235.0
+  expect has_label(picture, "2+ km shallow", vec2(72.0, 1126.0), :left)
+  expect has_label(picture, "2+ km deep", vec2(455.0, 1126.0), :right)
+}

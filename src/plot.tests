@@ -65,6 +65,12 @@ test "any arrow joins its two ends, in its depth error's colour" (
   }
 }
 
+test "exaggeration doesn't change an arrow's colour" {
+  events = [relocated(at(0.0, 0.0, 10.0), at(10.0, 0.0, 11.0))]
+  picture = plot_of(events, Scales { ..plain_scales, exaggeration: each(1.0, 4.0) })
+  expect picture.colour_at(50, 50) == rgb(156.0, 51.0, 44.0)
+}
+
 test "an event that didn't move is a grey dot, and one that failed is a cross" {
   still = at(10.0, 10.0, 10.0)
   picture = plot_of([relocated(still, still), failed(at(-10.0, -10.0, 10.0), :ambiguous)])
@@ -96,6 +102,12 @@ test "the view holds stations, events and nearby tips, but not a runaway's" {
   expect scales.span.is_near(112.0, 1e-9)
 }
 
+test "the view holds an exaggerated tip" {
+  stations = [Station { name: "A", east: -40.0, north: 0.0 }]
+  scales = Scales(stations, [relocated(at(40.0, 0.0, 5.0), at(45.0, 0.0, 5.0))], 100, 4.0)
+  expect scales.west.is_near(-46.0, 1e-9) and scales.span.is_near(112.0, 1e-9)
+}
+
 fn depth_errors(errors: [F64]) -> List<Event> {
   errors.map(error => relocated(at(0.0, 0.0, 9.0), at(0.0, 0.0, 9.0 + error)))
 }
@@ -104,4 +116,5 @@ expect full_colour_for(depth_errors([])) == 0.5
 expect full_colour_for(depth_errors([0.01, -0.02])) == 0.5
 expect full_colour_for(depth_errors([1.0, -3.0])) == 5.0
 expect full_colour_for(depth_errors(List.filled(20, 1.5) + [300.0])) == 2.0
+expect full_colour_for(depth_errors(List.filled(17, 1.5) + [4.0, 4.0, 4.0])) == 5.0
 expect [0.15, 1.0, 2.1, 70.0].map(value => round_number(value)) == [0.2, 1.0, 5.0, 100.0]
