@@ -21,3 +21,9 @@ cmp errors.csv again.csv
 # With no lumps, only the picks' rounding moves an event.
 "$PROGRAM" "$study" --strength 0 --map plain.ppm > plain.csv
 awk -F, '$6 == "relocated" { n++; if ($9 * $9 + $10 * $10 > 1) exit 1 } END { if (n < 300) exit 1 }' plain.csv
+
+# The same holds with only four stations, all to one side, though most events are then ambiguous.
+grep -vE '^(station|range)' "$study" > sparse.study
+printf 'station %s\n' 'A -38 -31' 'B -43 -24' 'C 4 -45' 'D -44 31' >> sparse.study
+"$PROGRAM" sparse.study --strength 0 --map sparse.ppm > sparse.csv
+awk -F, '$6 == "relocated" { n++; if ($9 * $9 + $10 * $10 > 1) exit 1 } END { if (n < 60) exit 1 }' sparse.csv
