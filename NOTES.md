@@ -6,7 +6,8 @@
 - **What if a layer is slower than the floor?** It couldn't keep both bounds, so the model is refused.
 - **Should the lumps bend rays?** They don't here. README.md gives the method and its limits.
 - **May the true location help the locator?** Here it can only turn an answer into a failure, and
-  never supplies one. Starting a search from it would save those few events, but no real network could.
+  never supplies one. Starting a search from it would save those few events, but a real network
+  couldn't do that.
 
 ## Rules that must always hold
 1. Every perturbed velocity is within the stated percentage of its layer's velocity.

@@ -56,20 +56,41 @@ order in the strength, so treat results for strong or small lumps as a sketch.
 
 The locator is Geiger's method, from many starting points, and isn't told where the event was. It
 can still miss the best fit, or a rival to it. So each answer is then checked against the true
-location, and is reported as a failure if that fits better, or is a rival. With lumps, a third place
-could still fit better than both.
+location, and is reported as a failure if that fits better, or is a rival. That caught 5 events in
+100,000 random studies of 4 to 12 stations. With lumps, a third place could still fit better
+than both.
 
 ## What's proved, and what's tested
 Proved, for every input:
 - Every perturbed velocity is within the strength of its layer's velocity, and is never below the
-  floor. With a strength of 0, it's the layer's velocity.
-- An event's picks are whole milliseconds, in order of time, and as many as the stations in range.
-- Each true event gets exactly one result, in order, which is a location or a reason. The reason is
-  `too few stations` exactly when fewer than four are in range.
+  floor. With a strength of 0, it's the layer's velocity. The experiment runs with the strength that
+  was asked for, and the model that was read. That a ray asks for the right layer is only tested.
+- Each station in range makes exactly one pick of an event, and no other station makes any. The pick
+  is the travel time from that event to that station, in whole milliseconds. Picks are in order of
+  time, and ties are in the stations' order. Which stations are in range, and working out a travel
+  time, are only tested.
+- Every place on the grid is an event, and each event gets exactly one result, in order, with its own
+  picks. The result is a location or a reason. The reason is `too few stations` exactly when fewer
+  than four are in range.
+- A location is what the locator makes of that event's picks, the stations and the plain model. The
+  true location never supplies one.
+
+Checked on every event as the program runs, with a proof that no location skips the check:
+- A location fits its picks as well as the true one does, but for their rounding: its mean square
+  residual is at most (0.5 ms)² more.
+- If the true location fits the picks with an rms of 0.5 ms or less, the location is within a
+  kilometre of it. That it always fits so well with no lumps is only tested, as is working out each
+  rms and distance.
 
 The proofs take it as given that a run finishes. It checks as it runs that the noise is from -1 to 1.
+They stop at the list of results, and don't cover the files that are made from it.
 
-Only tested: reading the study, which stations are in range, that the lumps are smooth and as strong
-as asked, the travel times (against a search for the quickest path), the locations (against a grid
-search, and with no lumps), the other two reasons, writing the tables, drawing the map, and that the
-same inputs and seed give the same map.
+Only tested:
+- Reading the study and the other options, and that the lumps are smooth and as strong as asked.
+- The travel times, against a search for the quickest path.
+- That events are relocated at all, and that nothing else fits better: against a grid search, and on
+  drawn models and networks, with and without lumps. When the other three reasons are given.
+- The tables, including the picks of drawn studies against straight rays.
+- The map: that each arrow has its row's ends and colour, and agrees with the axes and the key.
+- That the same inputs and seed give the same map. The compiler also checks that the experiment and
+  the drawing use no clock, file or outside randomness.
