@@ -201,6 +201,18 @@ test "if every pick is the same head wave, depth can't be told from origin time"
   expect relocate(continent(), regional(), at(25.0, 15.0, 1.0)) == :failed(:ambiguous)
 }
 
+test "that's so even if the layer above the head wave is less than a kilometre thick" {
+  model = layered([(0.0, 4.5), (each(0.3, 0.9), 6)])
+  expect relocate(model, regional(), at(30.0, 0.0, 0.1), each(crust.Percent(0), 0.01))
+    == :failed(:ambiguous)
+}
+
+test "a short line of stations leaves the location ambiguous, as a long one does" {
+  network = network_of([(-0.6, 0.0), (-0.3, 0.0), (0.0, 0.0), (0.3, 0.0), (0.6, 0.0)])
+  expect relocate(half_space(), network, at(0.1, 0.3, 0.3), each(crust.Percent(0), 2))
+    == :failed(:ambiguous)
+}
+
 test "picks of a plane wave send the search away without end" {
   stations = regional().stations
   picks = Picks(List.filled_by(stations.size, i => Pick {
