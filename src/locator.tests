@@ -31,6 +31,47 @@ test "with no lumps, no event is put in the wrong place" (east: i8, north: i8, d
   expect outcome is :failed(:ambiguous) or is_near(outcome, event, 1.0)
 }
 
+// A drawn study that's stretched along each axis, with times that aren't rounded.
+fn exact_study(seed: Int, stretch: Point) -> (Model, List<Reading>, Point) {
+  trial = drawn_trial(seed, 0)
+  model =
+    layered(trial.crust.model.layers.map(layer => (layer.top * stretch.depth, layer.velocity)))
+  truth = at(
+    trial.truth.east * stretch.east,
+    trial.truth.north * stretch.east,
+    trial.truth.depth * stretch.depth,
+  )
+
+  readings = trial.network.stations.map(station => {
+    place = at(station.east * stretch.east, station.north * stretch.north, 0.0)
+    seconds = rays.first_ray(model, truth.depth, truth.distance_across(place)).seconds
+    Reading { station: place, seconds }
+  })
+
+  (model, readings.sorted_by(reading => reading.seconds), truth)
+}
+
+// Any error that's left is the tool's own. The counts show that it doesn't just refuse every event.
+test "with no lumps and no rounding, an event comes back to within 100 m or is reported" {
+  set_time_limit(120s)
+  (stretch, least_relocated) = each(
+    (at(1.0, 1.0, 1.0), 45),     // as drawn
+    (at(1.0, 1.0, 0.05), 5),     // thin layers
+    (at(0.02, 0.02, 0.02), 40),  // a mine
+    (at(0.02, 0.0, 0.02), 0),    // a short line of stations
+  )
+  var relocated_count = 0
+  for seed in 0..60 {
+    (model, readings, truth) = exact_study(seed, stretch)
+    if best_outcome(model, readings) is :located(found, _) {
+      expect found.point.distance_to(truth) < 0.1
+      relocated_count += 1
+    }
+  }
+
+  expect relocated_count >= least_relocated
+}
+
 // A search with fewer starts put each of these more than 5 km from where it was.
 test "a narrow valley in the misfit isn't missed" {
   (network, event) = each(
