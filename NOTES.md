@@ -15,8 +15,9 @@
 3. Arrival times are whole milliseconds, and each event's picks are listed in order of time.
 4. No event goes missing: each is relocated, or reported with the reason that it failed.
 5. The errors come from the lumps, and not from the tool: with a strength of 0, a relocated event
-   comes back to where it was, but for the rounding of its picks, and so to within a kilometre. At
-   any strength, its answer fits the picks as well as its true location does, but for that rounding.
+   comes back to within 100 m of where it was, but for the rounding of its picks, and always to
+   within a kilometre. At any strength, its answer fits the picks as well as its true location does,
+   but for that rounding.
 6. Each arrow runs from an event's true location to its computed one, in its depth error's colour.
 7. The same inputs and seed give the same map.
 

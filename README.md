@@ -42,9 +42,11 @@ means too deep. `rms_ms` is how badly the computed location fits the picks. `sta
 
 - `relocated`.
 - `too few stations`: fewer than four were in range.
-- `ambiguous location`: another place, a kilometre or more away, fits the picks to within their
-  rounding. That happens if the stations are in a line. It also happens inside a good network, if
-  the best fit is so shallow that every pick is the same head wave, and depth trades with origin time.
+- `ambiguous location`: another place, a kilometre or more away, fits the picks as well as the best
+  one, but for their rounding. Or else two places that fit so well are 100 m or more apart and give
+  the same times. That happens if the stations are in a line. It also happens inside a good network,
+  if the best fit is so shallow that every pick is the same head wave, and depth trades with origin
+  time.
 - `did not converge`: the best fit was still moving, usually away from the network.
 - `missed the best fit`: the true location fits the picks better than the locator's answer, by more
   than their rounding. That error would be the search's and not the lumps', so it isn't shown.
@@ -90,6 +92,7 @@ Only tested:
 - The travel times, against a search for the quickest path.
 - That events are relocated at all, and that nothing else fits better: against a grid search, and on
   drawn models and networks, with and without lumps. When the other three reasons are given.
+- That with no lumps and no rounding, a relocated event is within 100 m of where it was.
 - The tables, including the picks of drawn studies against straight rays.
 - The map: that each arrow has its row's ends and colour, and agrees with the axes and the key.
 - That the same inputs and seed give the same map. The compiler also checks that the experiment and

@@ -21,6 +21,10 @@ const least_picks = 4
 // Two fits that are this far apart are different answers.
 pub const distinct_km = 1.0
 
+// So are two that are only this far apart, if their times agree to a microsecond.
+const twin_km = 0.1
+const twin_seconds = 1e-6
+
 // Two fits that are this near are the same one.
 const same_km = 0.001
 
@@ -33,6 +37,13 @@ type Search { model: read Model, readings: [Reading], fits: List<Fit> = [] }
 
 fn Search.best(self) -> Fit {
   @fits.min_by(fit => fit.misfit) else panic("a search begins with a descent")
+}
+
+// The farthest from the first station to hear the event.
+fn Search.farthest_station(self) -> Point {
+  first = @readings[0].station
+  @readings.max_by(reading => reading.station.distance_across(first))?.station
+    else panic("there's a first reading")
 }
 
 fn Search.descend_from(edit self, start: Hypocentre, depth_rule: DepthRule) -> Fit {
@@ -70,11 +81,10 @@ fn spiral_starts(picks: Size) -> Int {
 const golden_angle = 137.5.to_radians()
 
 // The starts wind out from the first station to hear the event, to twice as far as the farthest, so
-// that they also find events outside the network, and mirror images across a line of stations.
+// that they also find events outside the network.
 fn Search.try_spiral(edit self) {
   first = @readings[0]
-  aperture = @readings.map(reading => reading.station.distance_across(first.station)).max()
-    else panic("there's a first reading")
+  aperture = @farthest_station().distance_across(first.station)
   starts = spiral_starts(@readings.size)
   for i in 0..starts {
     radius = 2.0 * max(aperture, distinct_km) * (F64(i + 1) / F64(starts)).powi(2)
@@ -126,14 +136,82 @@ fn Search.probe_depth(edit self, reach: F64) {
   }
 }
 
-// Whether a different answer fits so nearly as well that rounding the picks could decide between
+// A line of stations can't tell a place from its mirror image, nor, within one layer, from any
+// other that's as far from the line. This tries the image, and the surface on each side, and starts
+// again if one of them leads to a better fit.
+fn Search.probe_mirrors(edit self) {
+  first = @readings[0].station
+  line = @farthest_station() - first
+  length = line.east.hypot(line.north)
+  if length == 0.0 { return }
+  sideways = Point { east: -line.north, north: line.east, depth: 0.0 } / length
+  for _ in 0..max_probes {
+    before = @best()
+    place = before.hypocentre.point
+    offset = (place - first).east * sideways.east + (place - first).north * sideways.north
+    radius = offset.hypot(place.depth)
+    for (side, depth) in [(-offset, place.depth), (-radius, 0.0), (radius, 0.0)] {
+      start = Hypocentre { ..before.hypocentre, point: place + sideways * (side - offset) }
+      @try_start(at_depth(start, depth))
+    }
+
+    if not (@best().misfit < before.misfit) { return }
+  }
+}
+
+// The places that fit so nearly as well as `best` that rounding the picks could decide between
 // them.
-fn Search.has_rival(self, best: Fit) -> Bool {
+fn Search.contenders(self, best: Fit) -> List<Point> {
   margin = F64(@readings.size) * pick_rounding * pick_rounding
-  @fits.any(
-    fit => fit.misfit <= best.misfit + margin
-      and fit.hypocentre.point.distance_to(best.hypocentre.point) >= distinct_km
-  )
+  var places = List<Point>()
+  for fit in @fits {
+    place = fit.hypocentre.point
+    if fit.misfit <= best.misfit + margin
+        and places.all(other => other.distance_to(place) >= same_km) {
+      places.push(place)
+    }
+  }
+
+  places
+}
+
+fn Search.has_rival(self, best: Fit) -> Bool {
+  @contenders(best).any(place => place.distance_to(best.hypocentre.point) >= distinct_km)
+}
+
+// The residuals at a place, with the origin time that suits it best.
+fn residuals_at(model: Model, readings: [Reading], place: Point) -> List<F64> {
+  origins = readings.map(reading => {
+    reading.seconds
+      - rays.first_ray(model, place.depth, reading.station.distance_across(place)).seconds
+  })
+
+  origin = origins.sum() / F64(origins.size)
+  origins.map(time => time - origin)
+}
+
+// Whether two of the contenders give the same times, so that not even exact picks could decide
+// between them. The best fit needn't be one of the two, since rounding can favour a place nearby.
+fn Search.has_twins(self, best: Fit) -> Bool {
+  places = @contenders(best)
+  residuals = places.map(place => residuals_at(@model, @readings, place))
+  for i in 0..places.size {
+    for j in 0..i {
+      if places[i].distance_to(places[j]) >= twin_km and are_alike(residuals[i], residuals[j]) {
+        return true
+      }
+    }
+  }
+
+  false
+}
+
+fn are_alike(times: [F64], others: [F64]) -> Bool {
+  for i, time in times {
+    if (time - others[i]).abs() > twin_seconds { return false }
+  }
+
+  true
 }
 
 fn best_outcome(model: Model, readings: [Reading]) -> Outcome {
@@ -142,10 +220,11 @@ fn best_outcome(model: Model, readings: [Reading]) -> Outcome {
   search.try_depths()
   search.try_distances()
   for reach in [2.0, 0.3, 0.05, 1.001 * distinct_km] { search.probe_depth(reach) }
+  search.probe_mirrors()  // This comes last, so that it's the answer's image that's tried.
 
   best = search.best()
   if not best.is_settled { return :failed(:no_convergence) }
-  if search.has_rival(best) { return :failed(:ambiguous) }
+  if search.has_rival(best) or search.has_twins(best) { return :failed(:ambiguous) }
   :located(best.hypocentre, (best.misfit / F64(readings.size)).sqrt())
 }
 
@@ -158,13 +237,8 @@ fn readings_of(stations: [Station], picks: Picks) -> List<Reading> {
 
 // The root mean square of the residuals at a place, with the origin time that suits it best.
 pub fn rms_of_place(model: Model, stations: [Station], picks: Picks, place: Point) -> F64 {
-  origins = readings_of(stations, picks).map(reading => {
-    reading.seconds
-      - rays.first_ray(model, place.depth, reading.station.distance_across(place)).seconds
-  })
-
-  origin = origins.sum() / F64(origins.size)
-  (origins.sum(time => (time - origin).powi(2)) / F64(origins.size)).sqrt()
+  residuals = residuals_at(model, readings_of(stations, picks), place)
+  (residuals.sum(time => time * time) / F64(residuals.size)).sqrt()
 }
 
 pub fn locate(model: Model, stations: [Station], picks: Picks) -> Outcome {

@@ -254,6 +254,20 @@ test "a short line of stations leaves the location ambiguous, as a long one does
     == :failed(:ambiguous)
 }
 
+// Whatever the lumps do, a mirror image across the line fits just as well. In study 1091, the
+// image leads on to a better fit, whose own image has to be tried in turn.
+test "a line of stations never chooses a side" {
+  set_time_limit(120s)
+  for seed in List.filled_by(40, i => i) + [1091] {
+    trial = drawn_trial(seed, 5)
+    network = network_of(trial.network.stations.map(station => (station.east, station.east)))
+    picks = arrivals.record(trial.crust, network, trial.truth)
+    if locate(trial.crust.model, network.stations, picks) is :located(found, _) {
+      expect (found.point.east - found.point.north).abs() / 2.0.sqrt() < 0.05
+    }
+  }
+}
+
 test "picks of a plane wave send the search away without end" {
   stations = regional().stations
   picks = Picks(List.filled_by(stations.size, i => Pick {
