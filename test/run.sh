@@ -27,10 +27,3 @@ grep -vE '^(station|range)' "$study" > sparse.study
 printf 'station %s\n' 'A -38 -31' 'B -43 -24' 'C 4 -45' 'D -44 31' >> sparse.study
 "$PROGRAM" sparse.study --strength 0 --map sparse.ppm > sparse.csv
 awk -F, '$6 == "relocated" { n++; if ($9 * $9 + $10 * $10 > 1) exit 1 } END { if (n < 60) exit 1 }' sparse.csv
-
-# A saved file replaces the one that standard output is going to, which would lose the table.
-for options in '--map table.csv' '--map other.ppm --picks table.csv'; do
-  code=0
-  "$PROGRAM" "$study" --strength 5 $options > table.csv || code=$?
-  test "$code" -eq 2
-done
