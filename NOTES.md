@@ -36,5 +36,6 @@
 - The map's colour scale is a round number that covers nine in ten depth errors, and at least 0.5 km.
 - The view grows to hold the arrows, but one that ends farther from the centre than the study is
   wide may run off the edge.
-- An output that would overwrite the study is refused, as are picks that would overwrite the map.
+- An output that would overwrite the study is refused, as are picks that would overwrite the map, and
+  either if it would overwrite the file that the table is printed to.
 - The line that sums up the errors goes to standard error.

@@ -43,6 +43,18 @@ fn refuse_same_file(output: cli.File, other: cli.File) {
   if is_same { fail Failure.bad_input("{output} would overwrite {other}") }
 }
 
+fn is_table_file(path: Path) -> Bool {
+  io.stat(path)?.kind == :file and io.is_same_file(path, "/dev/stdout")
+}
+
+// Saving replaces a file, so a table that's then printed to the old one would be lost. The names of
+// standard output itself are printed to, and not replaced.
+fn refuse_table_file(output: cli.File) {
+  if "{output}" is "/dev/stdout" | "/dev/fd/1" { return }
+  is_replaced = is_table_file(output.path()) catch e { fail Failure.write_failed(e.unquoted()) }
+  if is_replaced { fail Failure.bad_input("{output} would overwrite the table") }
+}
+
 // Prints if there's no path.
 fn write(path: Path?, contents: [u8]) {
   io.save_or_print(path, add => add(contents)) catch e { fail Failure.write_failed(e.unquoted()) }
@@ -58,9 +70,11 @@ fn run(options: Options) {
 
   given = read_study(options.study)
   refuse_same_file(options.map, options.study)
+  refuse_table_file(options.map)
   if options.picks is some(file) {
     refuse_same_file(file, options.study)
     refuse_same_file(file, options.map)
+    refuse_table_file(file)
   }
 
   lumps = Lumps { strength: options.strength, size: options.lump_size, seed: options.seed }
