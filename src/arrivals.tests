@@ -29,6 +29,11 @@ test "the range is from the epicentre, whatever the depth, and includes its edge
     == (east * east + north * north <= range * range)
 }
 
+test "a station that's exactly at the range records the event, whatever its decimals" {
+  network = Network { ..network_of([(14.4, 0.0)]), range: 50.0 }
+  expect network.records(network.stations[0], at(64.4, 0.0, 3.0))
+}
+
 test "with no range, a station records an event however far away" {
   network = network_of([(-20_000.0, -20_000.0)])
   expect network.records(network.stations[0], at(20_000.0, 20_000.0, 6371.0))

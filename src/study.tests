@@ -32,6 +32,11 @@ test "a grid's events go by depth, then north, then east" {
   expect events[2] == at(1.0, 4.0, 5.0) and events[7] == at(2.0, 4.0, 6.0)
 }
 
+test "a grid that ends on a boundary ends in the layer below it" {
+  study = parse("floor 4\nlayer 0 4\nlayer 3 6\ngrid east 0\ngrid north 0\ngrid depth 0.2 3 4")
+  expect study.model.layer_at(study.grid.depths[3]) == 1
+}
+
 // What's wrong with the study once one of its lines is replaced.
 fn complaint(line_number: Int, line: Str) -> Text {
   var changed = copy lines
