@@ -37,6 +37,34 @@ test "a grid that ends on a boundary ends in the layer below it" {
   expect study.model.layer_at(study.grid.depths[3]) == 1
 }
 
+fn km(metres: Int) -> Text { (F64(metres) / 1000.0).to_fixed(3) }
+
+// The lengths are drawn in whole metres, so it's plain where each edge is.
+test "every place on a grid is the number that the user would have written" (from: u16, step: u16) {
+  metres = List.filled_by(8, i => Int(from) + i * (Int(step) + 1))
+  axis = "{km(metres[0])} {km(metres[7])} 8"
+  grid = parse("floor 4\nlayer 0 4\ngrid east {axis}\ngrid north {axis}\ngrid depth {axis}").grid
+  written = metres.map(length => F64(length) / 1000.0)
+  expect grid == Grid { easts: written, norths: written, depths: written }
+}
+
+test "the range takes in its edge, and not a metre more" (east: i16, north: i16, size: u16) {
+  // The event is at the far corner of a 3-4-5 triangle.
+  (x, y, unit) = (601 * Int(east) / 2, Int(north), Int(size) + 1)
+  shortfall = each(0, 1)
+  study = parse("""
+    floor 4
+    layer 0 4
+    station A {km(x)} {km(y)}
+    range {km(5 * unit - shortfall)}
+    grid east {km(x + 3 * unit)}
+    grid north {km(y - 4 * unit)}
+    grid depth 5
+    """)
+  expect study.network.records(study.network.stations[0], study.grid.events()[0])
+    == (shortfall == 0)
+}
+
 // What's wrong with the study once one of its lines is replaced.
 fn complaint(line_number: Int, line: Str) -> Text {
   var changed = copy lines
