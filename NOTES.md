@@ -27,6 +27,7 @@
 - Velocities are from 0.001 to 100 km/s with up to six decimals, so one in m/s is refused. The
   strength has up to two decimals.
 - Positions are within 20,000 km of the origin. Depths are from 0 to 6,371 km, read to the micrometre.
+- The grid's steps, and distances that are compared with the range, are rounded to the micrometre.
 - Station names are single words, and must differ. The map draws them in capitals, with a box for a
   character that it lacks.
 - A velocity that would fall below the floor is held at the floor.

@@ -1,6 +1,6 @@
 // Synthetic arrivals: what the stations record of an event in the perturbed crust.
 import ./crust { Crust }
-import ./model { Coordinate, Point }
+import ./model { Coordinate, Point, to_micrometre }
 import ./rays
 
 pub data Station { name: Text, east: Coordinate, north: Coordinate }
@@ -11,7 +11,7 @@ pub fn Station.point(self) -> Point { Point { east: @east, north: @north, depth:
 pub data Network { stations: List<Station>, range: F64? = none }
 
 pub fn Network.records(self, station: Station, event: Point) -> Bool {
-  @range is not some(range) or event.distance_across(station.point()) <= range
+  @range is not some(range) or to_micrometre(event.distance_across(station.point())) <= range
 }
 
 // `station` is a position in the network's list, and `ms` counts from the event's origin time.

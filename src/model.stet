@@ -11,6 +11,10 @@ pub type RockVelocity = Velocity where 0.001 <= it <= 100
 pub type Depth = F64 where 0.0 <= it <= 6371.0
 pub type Coordinate = F64 where -20_000.0 <= it <= 20_000.0
 
+// A length that's worked out from decimals can be a hair off, and so on the wrong side of a
+// boundary or a range. This puts it back.
+pub fn to_micrometre(km: F64) -> F64 { km.round_to(9) }
+
 pub data Point { east: F64, north: F64, depth: F64 }
 
 pub Point is vector

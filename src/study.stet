@@ -1,6 +1,6 @@
 // Reads a study file, which gives the model, the stations and the grid of true events.
 import ./arrivals { Network, Station }
-import ./model { Coordinate, Depth, Layer, Model, Point, RockVelocity, Velocity }
+import ./model { Coordinate, Depth, Layer, Model, Point, RockVelocity, Velocity, to_micrometre }
 
 pub data Grid { easts: List<F64>, norths: List<F64>, depths: List<F64> }
 pub data Study { model: Model, network: Network, grid: Grid }
@@ -39,7 +39,7 @@ fn read_coordinate(word: Str) -> Coordinate {
 
 // It's read to the micrometre, since a ray can't be aimed through a layer that's vanishingly thin.
 fn read_depth(word: Str) -> Depth {
-  if word.to_float() is some(km) and Depth.of(km.round_to(9)) is some(depth) { return depth }
+  if word.to_float() is some(km) and Depth.of(to_micrometre(km)) is some(depth) { return depth }
   fail mistake("expected a depth from 0 to 6371 km, but got {word}")
 }
 
@@ -60,7 +60,7 @@ fn read_axis(words: [Str], read: fn(Str) -> F64 fails Mistake) -> List<F64> {
   (from, to) = (read(from_word), read(to_word))
   if from >= to { fail mistake("FROM has to be less than TO") }
   if count_word.to_int() is some(count) and count >= 2 and Size.of(count) is some(size) {
-    return List.filled_by(size, i => from + (to - from) * F64(i) / F64(size - 1))
+    return List.filled_by(size, i => to_micrometre(from + (to - from) * F64(i) / F64(size - 1)))
   }
 
   fail mistake("expected a count of 2 or more, but got {count_word}")
