@@ -31,3 +31,13 @@ END
   --seed 18446744073709551615 --map limits.ppm > limits.csv
 test "$(wc -l < limits.csv)" -eq 28
 if grep -E 'NaN|Infinity' large.csv limits.csv; then exit 1; fi
+
+# A smooth gradient, written as many thin layers. It takes a few seconds.
+awk 'BEGIN {
+  print "floor 4"
+  for (i = 0; i < 400; i++) print "layer", i / 10, 4.5 + i / 125
+  for (i = 0; i < 6; i++) print "station S" i, 10 * i * cos(2.4 * i), 10 * i * sin(2.4 * i)
+  print "grid east 5\ngrid north 5\ngrid depth 8"
+}' > gradient.study
+timeout 60 "$PROGRAM" gradient.study --strength 5 --map gradient.ppm > gradient.csv
+grep -q ',relocated,' gradient.csv
