@@ -144,3 +144,23 @@ test "a ray's slownesses are the slopes of its time" {
   expect ray.slowness.is_near((farther.seconds - ray.seconds) / 1e-5, 1e-5)
   expect ray.depth_slowness.is_near((deeper.seconds - ray.seconds) / 1e-5, 1e-5)
 }
+
+// The locator asks for rays in proportion to the layers, so a ray mustn't cost more than a few
+// passes over them. A pass for each refractor would take this far over its time limit.
+test "a ray through a thousand layers is quick, and takes the time that a smooth gradient would" {
+  set_time_limit(30s)
+  model = Model(
+    List.filled_by(1000, i => Layer {
+      top: F64(i) / 10.0,
+      velocity: model.Velocity.units(4_002_000 + 4000 * i),
+    }),
+    1,
+  )
+
+  // The velocity is 4 + 0.04 km/s for each km down, in which a ray is an arc of a circle.
+  for i in 0..10_000 {
+    (depth, distance) = (F64(i % 30), F64(i) / 70.0)
+    bend = (0.04 * depth.hypot(distance)).powi(2) / (2.0 * 4.0 * (4.0 + 0.04 * depth))
+    expect first_ray(model, depth, distance).seconds.is_near((1.0 + bend).acosh() / 0.04, 0.005)
+  }
+}
