@@ -18,7 +18,8 @@ with an arrow from each true location to its computed one: blue if too shallow, 
 | `--picks PATH` | Also saves each event's arrival times, as CSV. |
 
 It exits with 2 for bad input and 3 if an output can't be written. A failed event is a result, and
-not an error. With ten stations, four cores do about 1,000 events a second.
+not an error. With ten stations and four layers, four cores do about 1,000 events a second. With 20
+layers it's about 120, and with 80 it's about 15.
 
 ## The study file
 Lengths are in km, velocities are in km/s, and stations are on the surface.

@@ -1,5 +1,5 @@
 // Rays through the plain model, from a source at depth to a station on the surface.
-import ./model { Model }
+import ./model { Model, Refractor, vertical_slowness }
 
 // A direct ray climbs straight through each layer. A head wave goes down to the top of a faster
 // layer, runs along it, and then climbs.
@@ -22,12 +22,6 @@ const surface_depth = 1e-9
 
 // How near a direct ray has to land to its station.
 const aim_tolerance = 1e-7
-
-// The seconds that a ray takes for each kilometre that it climbs, beyond those for going across.
-fn vertical_slowness(speed: F64, slowness: F64) -> F64 {
-  // Rounding can take a level ray's square just below 0.
-  max(1.0 / (speed * speed) - slowness * slowness, 0.0).sqrt()
-}
 
 // How far a direct ray goes across a layer for each kilometre that it climbs, by Snell's law, given
 // the same for the fastest layer that it crosses. `ratio` is the first speed over the second.
@@ -79,33 +73,42 @@ fn direct_ray(model: Model, depth: F64, distance: F64) -> Ray? {
   Ray { route: :direct, seconds, slowness, depth_slowness: vertical }
 }
 
-// There's none if the refractor is above the source, or is no faster than some layer above it, or
-// if the station is too near for a ray to get down to it and back.
-fn head_wave(model: Model, depth: F64, distance: F64, refractor: Size) -> Ray? {
-  bottom = model.layers[refractor]
-  if bottom.top < depth - surface_depth { return none }
-  slowness = 1.0 / bottom.speed()
-  var seconds = slowness * distance, reach = 0.0, depth_slowness = 0.0
-  for index, layer in model.layers[..refractor] {
-    if layer.velocity >= bottom.velocity { return none }
-    vertical = vertical_slowness(layer.speed(), slowness)
-    down_and_up =
-      2.0 * model.thickness_above(index, bottom.top) - model.thickness_above(index, depth)
-    seconds += down_and_up * vertical
-    reach += down_and_up * slowness / vertical
-    if layer.top <= depth { depth_slowness = -vertical }
+// There's none if the refractor is above the source, or if the station is too near for a ray to get
+// down to it and back.
+fn head_wave(
+  model: Model,
+  source_layer: Size,
+  depth: F64,
+  distance: F64,
+  refractor: Refractor,
+) -> Ray? {
+  if model.layers[refractor.layer].top < depth - surface_depth { return none }
+  var down_and_up = refractor.from_top[refractor.layer] * 2.0, depth_slowness = 0.0
+  if refractor.layer > 0 {
+    // The way down starts at the source. One that's on the refractor is at the foot of the layer
+    // above.
+    layer = min(source_layer, refractor.layer - 1)
+    per_km = refractor.per_km[layer]
+    down_and_up -= refractor.from_top[layer] + per_km * model.thickness_above(layer, depth)
+    depth_slowness = -per_km.delay
   }
 
-  if reach > distance { return none }
-  Ray { route: :head(refractor), seconds, slowness, depth_slowness }
+  if down_and_up.across > distance { return none }
+  seconds = refractor.slowness * distance + down_and_up.delay
+  Ray { route: :head(refractor.layer), seconds, slowness: refractor.slowness, depth_slowness }
+}
+
+fn each_head_wave(model: Model, depth: F64, distance: F64, visit: fn(Ray)) {
+  source_layer = model.layer_at(depth)
+  for refractor in model.refractors {
+    if head_wave(model, source_layer, depth, distance, refractor) is some(ray) { visit(ray) }
+  }
 }
 
 // Visits every ray that reaches a station `distance` away. There's always at least one.
 pub fn each_ray(model: Model, depth: F64, distance: F64, visit: fn(Ray)) {
   if direct_ray(model, depth, distance) is some(ray) { visit(ray) }
-  for refractor in 0..model.layers.size {
-    if head_wave(model, depth, distance, refractor) is some(ray) { visit(ray) }
-  }
+  each_head_wave(model, depth, distance, visit)
 }
 
 // No direct ray takes less than this, which is the time of one that runs level in its fastest
@@ -123,10 +126,9 @@ fn least_direct_seconds(model: Model, depth: F64, distance: F64) -> F64 {
 
 fn first_head_wave(model: Model, depth: F64, distance: F64) -> Ray? {
   var first: Ray? = none
-  for refractor in 0..model.layers.size {
-    ray = head_wave(model, depth, distance, refractor) else continue
+  each_head_wave(model, depth, distance, ray => {
     if first is not some(best) or ray.seconds < best.seconds { first = ray }
-  }
+  })
 
   first
 }
