@@ -73,3 +73,23 @@ test "the key gives blue as too shallow and red as too deep, at the arrows' scal
   expect has_label(picture, "2+ km shallow", vec2(72.0, 1126.0), :left)
   expect has_label(picture, "2+ km deep", vec2(455.0, 1126.0), :right)
 }
+
+fn is_blank(picture: Canvas, x: Int, top: Int, bottom: Int) -> Bool {
+  for y in top..bottom {
+    if picture.colour_at(x, y) != paper { return false }
+  }
+
+  true
+}
+
+test "a small study far from the origin keeps the whole of its labels" {
+  study = Study {
+    model: half_space(),
+    network: network_of([(0.0, -1200.5), (1.0, -1199.5)]),
+    grid: Grid { easts: [0.5], norths: [-1200.0], depths: [1.0] },
+  }
+
+  truth = at(0.5, -1200.0, 1.0)
+  picture = draw(study, lumpy(half_space(), 0), [relocated(truth, truth)], 1.0)
+  expect is_blank(picture, 0, 0, picture.height)
+}
