@@ -93,3 +93,37 @@ test "a small study far from the origin keeps the whole of its labels" {
   picture = draw(study, lumpy(half_space(), 0), [relocated(truth, truth)], 1.0)
   expect is_blank(picture, 0, 0, picture.height)
 }
+
+type Zoom = Int where 0 <= it <= 40
+
+test "in any view, the axes' labels stay in their cell and apart from each other" (
+  west: i16,
+  south: i16,
+  zoom: Zoom,
+) {
+  // These are the smallest plots, and the view is from 1.12 km to 8,000 km wide.
+  layout = Layout(3)
+  scales = Scales {
+    west: 0.61 * F64(west),
+    south: 0.61 * F64(south),
+    span: 1.12 * 1.25.powi(zoom),
+    side: layout.side,
+    full_colour: 1.0,
+    exaggeration: 1.0,
+  }
+
+  // The cell has 20 spare pixels on each side.
+  var picture = Canvas(layout.cell_width() + 40, layout.cell_height(), paper)
+  draw_axes(edit picture, scales, vec2(F64(20 + cell_left), F64(cell_top)))
+  for x in 0..20 {
+    expect is_blank(picture, x, 0, picture.height)
+    expect is_blank(picture, picture.width - 1 - x, 0, picture.height)
+  }
+
+  feet = ticks(scales.west, scales.span).map(east => scales.spot(east, scales.south).x)
+  row = cell_top + layout.side + 16
+  for i in 1..feet.size {
+    between = 20 + cell_left + ((feet[i - 1] + feet[i]) / 2.0).to_int_clamped()
+    for x in between - 3..between + 3 { expect is_blank(picture, x, row - 6, row + 6) }
+  }
+}
