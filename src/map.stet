@@ -76,19 +76,29 @@ fn ticks(start: F64, span: F64) -> List<F64> {
   List.filled_by(8, i => (first + F64(i)) * step).filter(tick => tick <= start + span)
 }
 
+// An axis's labels shrink together if the longest would be wider than `room`.
+fn label_height(values: [F64], room: Int) -> F64 {
+  widest = values.map(value => lettering.width_of(number(value), text_height)).max()
+    else panic("an axis has ticks")
+  text_height * min(F64(room) / widest, 1.0)
+}
+
 fn draw_axes(edit picture: Canvas, scales: Scales, corner: Spot) {
   side = F64(scales.side)
   outline(edit picture, corner, vec2(side, side))
-  for east in ticks(scales.west, scales.span) {
+  (easts, norths) = (ticks(scales.west, scales.span), ticks(scales.south, scales.span))
+  east_height = label_height(easts, 2 * cell_right)
+  north_height = label_height(norths, cell_left - 9)
+  for east in easts {
     foot = corner + scales.spot(east, scales.south)
     picture.line(foot, foot + vec2(0.0, 5.0), 1.0, ink)
-    label(edit picture, number(east), foot + vec2(0.0, 16.0), :centre)
+    label(edit picture, number(east), foot + vec2(0.0, 16.0), :centre, east_height)
   }
 
-  for north in ticks(scales.south, scales.span) {
+  for north in norths {
     foot = corner + scales.spot(scales.west, north)
     picture.line(foot, foot - vec2(5.0, 0.0), 1.0, ink)
-    label(edit picture, number(north), foot - vec2(7.0, 0.0), :right)
+    label(edit picture, number(north), foot - vec2(7.0, 0.0), :right, north_height)
   }
 
   label(edit picture, "km east", corner + vec2(side / 2.0, side + 36.0), :centre)
