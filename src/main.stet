@@ -68,6 +68,13 @@ fn run(options: Options) {
       and any read_study(_) returned loaded { identical(crust.model, loaded.model) }
   }
 
+  // It gets all of the study's stations, its range, and every event on its grid.
+  claim before experiment.run(_, network, truths) {
+    any read_study(_) returned loaded {
+      identical(network, loaded.network) and identical(truths, loaded.grid.events()[..])
+    }
+  }
+
   given = read_study(options.study)
   refuse_same_file(options.map, options.study)
   refuse_table_file(options.map)
