@@ -8,6 +8,13 @@
 - **May the true location help the locator?** Here it can only turn an answer into a failure, and
   never supplies one. Starting a search from it would save those few events, but a real network
   couldn't do that.
+- **Should the search be longer?** With lumps, about 1 relocated event in 700 has a rival or a
+  better fit that it misses, mostly with four or five picks. More starts would cost time on every
+  event, and still couldn't rule that out.
+- **Are a kilometre and 100 m the right limits for an ambiguous location?** They suit a regional
+  network. In a mine, an error that's under them can still be the stations' layout, and not the lumps.
+- **Should a study's size be limited?** It isn't, so a grid that's too large for memory ends the
+  program with exit code 102, and not with a complaint about its line.
 
 ## Rules that must always hold
 1. Every perturbed velocity is within the stated percentage of its layer's velocity.

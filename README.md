@@ -55,19 +55,22 @@ means too deep. `rms_ms` is how badly the computed location fits the picks. `sta
 ## The method, and its limits
 A pick is the first arrival among the direct ray and the head waves. Each is timed through the
 lumps along its path in the plain model. Rays aren't bent by the lumps, which is right to first
-order in the strength, so treat results for strong or small lumps as a sketch.
+order in the strength, so treat results for strong or small lumps as a sketch. On a 50 km path at
+8%, bending would change the lumps' delay by about a tenth with 40 km lumps, and by nearly half with
+15 km ones.
 
 The locator is Geiger's method, from many starting points, and isn't told where the event was. It
 can still miss the best fit, or a rival to it. So each answer is then checked against the true
 location, and is reported as a failure if that fits better, or is a rival. That caught 5 events in
-100,000 random studies of 4 to 12 stations. With lumps, a third place could still fit better
-than both.
+100,000 random studies of 4 to 12 stations. With lumps, a third place can still fit better than
+both, or be a rival. A much longer search found one for 26 of 19,136 relocated events.
 
 ## What's proved, and what's tested
 Proved, for every input:
 - Every perturbed velocity is within the strength of its layer's velocity, and is never below the
   floor. With a strength of 0, it's the layer's velocity. The experiment runs with the strength that
-  was asked for, and the model that was read. That a ray asks for the right layer is only tested.
+  was asked for, and the model, stations and grid that were read. That a ray asks for the right
+  layer is only tested.
 - Each station in range makes exactly one pick of an event, and no other station makes any. The pick
   is the travel time from that event to that station, in whole milliseconds. Picks are in order of
   time, and ties are in the stations' order. Which stations are in range, and working out a travel
@@ -90,11 +93,12 @@ They stop at the list of results, and don't cover the files that are made from i
 
 Only tested:
 - Reading the study and the other options, and that the lumps are smooth and as strong as asked.
-- The travel times, against a search for the quickest path.
+- The travel times, against a search for the quickest path and the formula for a smooth gradient.
 - That events are relocated at all, and that nothing else fits better: against a grid search, and on
   drawn models and networks, with and without lumps. When the other three reasons are given.
 - That with no lumps and no rounding, a relocated event is within 100 m of where it was.
 - The tables, including the picks of drawn studies against straight rays.
+- That no output overwrites the study or another output.
 - The map: that each arrow has its row's ends and colour, and agrees with the axes and the key.
 - That the same inputs and seed give the same map. The compiler also checks that the experiment and
   the drawing use no clock, file or outside randomness.
