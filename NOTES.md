@@ -1,36 +1,45 @@
 # Notes
 
 ## Open questions about the spec
-- **Which waves?** The spec gives a layer one velocity, so each station makes one pick, the first
-  arrival. There are no S picks, which would tie depths down better.
-- **What if a layer is slower than the floor?** It couldn't keep both bounds, so the model is refused.
-- **Should the lumps bend rays?** They don't here. README.md gives the method and its limits.
-- **May the true location help the locator?** Here it can only turn an answer into a failure, and
-  never supplies one. Starting a search from it would save those few events, but a real network
-  couldn't do that.
-- **Should the search be longer?** With lumps, about 1 relocated event in 700 has a rival or a
-  better fit that it misses, mostly with four or five picks. More starts would cost time on every
-  event, and still couldn't rule that out.
-- **Are a kilometre and 100 m the right limits for an ambiguous location?** They suit a regional
-  network. In a mine, an error that's under them can still be the stations' layout, and not the lumps.
-- **Should a study's size be limited?** It isn't, so a grid that's too large for memory ends the
-  program with exit code 102, and not with a complaint about its line.
+- **Is `--p-only --s-strength 5` bad input if the study has no S velocities?** `--p-only` ignores
+  `--s-strength`, but `--s-strength` is bad input for such a study. Here it's refused: the study and
+  the options are checked in full, and only then is S left out.
+- **Must the S floor be below the P floor?** Only a layer's S is said to be below its P, so here the
+  floors needn't be in order.
 
 ## Rules that must always hold
-1. Every perturbed velocity is within the stated percentage of its layer's velocity.
-2. No perturbed velocity is below the model's floor.
-3. Arrival times are whole milliseconds, and each event's picks are listed in order of time.
+1. Every perturbed velocity, P or S, is within that wave's strength of its layer's velocity.
+2. No perturbed velocity is below that wave's floor.
+3. Arrival times are whole milliseconds, and each event's picks, P and S together, are listed in
+   order of time.
 4. No event goes missing: each is relocated, or reported with the reason that it failed.
-5. The errors come from the lumps, and not from the tool: with a strength of 0, a relocated event
+5. The errors come from the lumps, and not from the tool: with both strengths 0, a relocated event
    comes back to within 100 m of where it was, but for the rounding of its picks, and always to
-   within a kilometre. At any strength, its answer fits the picks as well as its true location does,
-   but for that rounding.
+   within a kilometre. At any strengths, its answer fits the picks of both waves as well as its true
+   location does, but for that rounding.
 6. Each arrow runs from an event's true location to its computed one, in its depth error's colour.
 7. The same inputs and seed give the same map.
+8. Every S pick comes after a P pick at the same station.
+9. Nothing about S ever adds, removes or changes a P pick.
+10. `--p-only` gives exactly the table, picks and map of the study with everything about S left out.
+11. The true location never supplies an answer. It can only turn one into a failure.
 
 ## Other rules
 - The ground is flat, the last layer has no bottom, and a depth on a boundary is in the layer below.
-- A layer may be slower than the one above it.
+- A layer may be slower than the one above it. One that's below its wave's floor is refused.
+- A layer's S velocity is less than its P velocity. The floor and every layer have one, or none has.
+- `s-range` and `--s-strength` are refused if the study has no S velocities. `p-only` stations aren't.
+- S meets the same lumps as P, scaled to `--s-strength`, which is `--strength` by default. It has its
+  own rays and head waves.
+- A station that picks P also picks S, unless it's `p-only`, it's beyond `s-range`, or its S pick
+  would be no later than its P pick in whole milliseconds.
+- An event needs four picks from three stations. P and S picks count equally, and share one origin time.
+- When S is in use, the table has `s_picks`, the picks have `phase`, and the map gives both strengths,
+  draws `p-only` stations hollow and says that its shading is P's.
+- The lumps don't bend rays.
+- The search isn't sure to find the best fit, and needn't be longer for P alone.
+- The limits for an ambiguous location are 1 km and 100 m, whatever the network's size.
+- A study's size isn't limited.
 - Velocities are from 0.001 to 100 km/s with up to six decimals, so one in m/s is refused. The
   strength has up to two decimals.
 - Positions are within 20,000 km of the origin. Depths are from 0 to 6,371 km, read to the micrometre.
@@ -39,7 +48,8 @@
   character that it lacks.
 - A velocity that would fall below the floor is held at the floor.
 - Events are numbered from 1: by depth, then from south to north, then from west to east.
-- Every origin time is 0, though the locator isn't told so. Picks that tie are in the stations' order.
+- Every origin time is 0, though the locator isn't told so. Picks that tie are in the stations'
+  order, whatever the wave.
 - An event is never relocated above the surface. One that would be is put at depth 0.
 - The map's colour scale is a round number that covers nine in ten depth errors, and at least 0.5 km.
 - The view grows to hold the arrows, but one that ends farther from the centre than the study is
