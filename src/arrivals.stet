@@ -2,20 +2,30 @@
 import ./crust { Crust }
 import ./model { Coordinate, Point, to_micrometre }
 import ./rays
+import ./waves { ByWave, Wave }
 
-pub data Station { name: Text, east: Coordinate, north: Coordinate }
+pub data Station { name: Text, east: Coordinate, north: Coordinate, is_p_only: Bool = false }
 
 pub fn Station.point(self) -> Point { Point { east: @east, north: @north, depth: 0.0 } }
 
 // A station records the events whose epicentres are within `range` of it, or else all of them.
-pub data Network { stations: List<Station>, range: F64? = none }
+// `s_range` is a further limit on its S picks.
+pub data Network { stations: List<Station>, range: F64? = none, s_range: F64? = none }
+
+fn Station.is_within(self, range: F64?, event: Point) -> Bool {
+  range is not some(km) or to_micrometre(event.distance_across(@point())) <= km
+}
 
 pub fn Network.records(self, station: Station, event: Point) -> Bool {
-  @range is not some(range) or to_micrometre(event.distance_across(station.point())) <= range
+  station.is_within(@range, event)
+}
+
+fn Network.listens_for_s(self, station: Station, event: Point) -> Bool {
+  not station.is_p_only and station.is_within(@s_range, event)
 }
 
 // `station` is a position in the network's list, and `ms` counts from the event's origin time.
-pub data Pick { station: Size, ms: Int }
+pub data Pick { station: Size, wave: Wave, ms: Int }
 
 pub type Picks { pub readonly list: List<Pick> }
   claim every i in 1..@list.size { @list[i - 1].ms <= @list[i].ms }
@@ -27,6 +37,8 @@ pub fn Picks.new(take picks: List<Pick>) -> Picks {
   picks.sort_by(pick => pick.ms)
   Picks { list: picks }
 }
+
+pub fn Picks.count(self, wave: Wave) -> Size { @list.count(pick => pick.wave == wave) }
 
 // With two Gauss points in each step, this many keep the sum's error under a millisecond.
 const steps_per_lump = 8.0
@@ -71,20 +83,55 @@ fn travel_ms(crust: Crust, event: Point, station: Point) -> Int {
     else panic("some ray always arrives")
 }
 
-pub fn record(crust: Crust, network: Network, event: Point) -> Picks {
-  // There are as many picks as there are stations in range.
-  claim result.list.size == network.stations.count(station => network.records(station, event))
+// The time of a station's S pick, given that it picks P at `p_ms`.
+fn s_pick_ms(
+  crusts: ByWave<Crust>,
+  network: Network,
+  station: Station,
+  event: Point,
+  p_ms: Int,
+) -> Int? {
+  crust = try crusts.s
+  if not network.listens_for_s(station, event) { return none }
+  ms = travel_ms(crust, event, station.point())
+  if ms > p_ms { ms } else { none }
+}
 
-  // Each station in range has one pick, and no other station has any.
+// A station that picks P also picks S, if it listens for it and S is the later of the two.
+pub spec fn picks_s(
+  crusts: ByWave<Crust>,
+  network: Network,
+  station: Station,
+  event: Point,
+) -> Bool {
+  network.records(station, event)
+    and network.listens_for_s(station, event)
+    and crusts.s is some(crust)
+    and travel_ms(crust, event, station.point()) > travel_ms(crusts.p, event, station.point())
+}
+
+pub fn record(crusts: ByWave<Crust>, network: Network, event: Point) -> Picks {
+  // There are as many picks of each wave as there are stations that pick it.
+  claim result.count(:p) == network.stations.count(station => network.records(station, event))
+  claim result.count(:s)
+    == network.stations.count(station => picks_s(crusts, network, station, event))
+
+  // Each station in range has one P pick, and no other station has any.
   claim every index, station in network.stations {
-    result.list.count(pick => pick.station == index)
+    result.list.count(pick => pick.station == index and pick.wave is :p)
       == if network.records(station, event) { 1 } else { 0 }
   }
 
-  // Each pick is the time from this event to the station that it names.
+  // Each station that picks S has one S pick, and no other station has any.
+  claim every index, station in network.stations {
+    result.list.count(pick => pick.station == index and pick.wave is :s)
+      == if picks_s(crusts, network, station, event) { 1 } else { 0 }
+  }
+
+  // Each pick is its own wave's time from this event to the station that it names.
   claim every pick in result.list {
     pick.station < network.stations.size
-      and pick.ms == travel_ms(crust, event, network.stations[pick.station].point())
+      and pick.ms == travel_ms(crusts.of(pick.wave), event, network.stations[pick.station].point())
   }
 
   // Picks that tie are in the stations' order.
@@ -93,17 +140,37 @@ pub fn record(crust: Crust, network: Network, event: Point) -> Picks {
     if before.ms == after.ms { before.station < after.station }
   }
 
+  // Every S pick comes after a P pick at the same station.
+  claim every pick in result.list {
+    if pick.wave is :s {
+      any first in result.list {
+        first.wave is :p and first.station == pick.station and first.ms < pick.ms
+      }
+    }
+  }
+
   var picks = List<Pick>()
   for index, station in network.stations {
     invariant every pick in picks { pick.station < index }
-    invariant every i in 0..picks.size, j in 0..i { picks[j].station < picks[i].station }
+    invariant every i in 0..picks.size, j in 0..i {
+      picks[j].station < picks[i].station or picks[j].ms < picks[i].ms
+    }
+
     invariant every other, earlier in network.stations {
-      picks.count(pick => pick.station == other)
+      picks.count(pick => pick.station == other and pick.wave is :p)
         == if other < index and network.records(earlier, event) { 1 } else { 0 }
     }
 
-    if network.records(station, event) {
-      picks.push(Pick { station: index, ms: travel_ms(crust, event, station.point()) })
+    invariant every other, earlier in network.stations {
+      picks.count(pick => pick.station == other and pick.wave is :s)
+        == if other < index and picks_s(crusts, network, earlier, event) { 1 } else { 0 }
+    }
+
+    if not network.records(station, event) { continue }
+    p_ms = travel_ms(crusts.p, event, station.point())
+    picks.push(Pick { station: index, wave: :p, ms: p_ms })
+    if s_pick_ms(crusts, network, station, event, p_ms) is some(ms) {
+      picks.push(Pick { station: index, wave: :s, ms })
     }
   }
 

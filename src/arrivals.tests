@@ -1,23 +1,24 @@
 import ./crust { Strength }
 import ./samples { at, continent, half_space, layered, lumpy, network_of }
+import ./waves { p_only }
 
 fn timed(picks: Picks) -> List<(Int, Int)> { picks.list.map(pick => (Int(pick.station), pick.ms)) }
 
 test "picks are in order of time, with ties in the stations' order" {
   network = network_of([(0.0, 16.0), (-9.0, 0.0), (0.0, 0.0), (0.0, 9.0)])
-  picks = record(lumpy(half_space(), 0), network, at(0.0, 0.0, 12.0))
+  picks = record(p_only(lumpy(half_space(), 0)), network, at(0.0, 0.0, 12.0))
   expect timed(picks) == [(2, 2400), (1, 3000), (3, 3000), (0, 4000)]
 }
 
 test "a time is rounded to the nearest millisecond" {
   network = network_of([(5.002, 0.0), (5.003, 0.0), (0.0, 0.0)])
-  picks = record(lumpy(half_space(), 0), network, at(0.0, 0.0, 0.0))
+  picks = record(p_only(lumpy(half_space(), 0)), network, at(0.0, 0.0, 0.0))
   expect timed(picks) == [(2, 0), (0, 1000), (1, 1001)]
 }
 
 test "a station that's out of range makes no pick" {
   network = Network { ..network_of([(30.001, 0.0), (0.0, 30.0)]), range: 30.0 }
-  expect timed(record(lumpy(half_space(), 0), network, at(0.0, 0.0, 40.0))) == [(1, 10_000)]
+  expect timed(record(p_only(lumpy(half_space(), 0)), network, at(0.0, 0.0, 40.0))) == [(1, 10_000)]
 }
 
 // The claims on `record` call `records` too, so they would share a mistake in it.
@@ -97,4 +98,68 @@ test "near the crossover, the lumps decide which ray is first" {
   }
 
   expect 0 < direct_wins < 20
+}
+
+fn phased(picks: Picks) -> List<Text> {
+  picks.list.map(pick => "{pick.station} {pick.wave.phase} {pick.ms}")
+}
+
+fn without_lumps(p: model.Model, s: model.Model) -> ByWave<Crust> {
+  ByWave { p: lumpy(p, 0), s: lumpy(s, 0) }
+}
+
+fn half_speed_s() -> ByWave<Crust> { without_lumps(half_space(), layered([(0.0, 2.5)])) }
+
+test "P and S picks are in one order of time, with ties in the stations' order" {
+  network = network_of([(20.0, 0.0), (0.0, 10.0), (-20.0, 0.0)])
+  expect phased(record(half_speed_s(), network, at(0.0, 0.0, 0.0)))
+    == ["1 P 2000", "0 P 4000", "1 S 4000", "2 P 4000", "0 S 8000", "2 S 8000"]
+}
+
+test "a p-only station never picks S" {
+  var network = network_of([(5.0, 0.0), (0.0, 16.0)])
+  network.stations[0].is_p_only = true
+  expect phased(record(half_speed_s(), network, at(0.0, 0.0, 12.0)))
+    == ["0 P 2600", "1 P 4000", "1 S 8000"]
+}
+
+// The claims on `record` call `listens_for_s` too, so they would share a mistake in it.
+test "S is picked within both ranges of the epicentre, edges included" {
+  (east, north, range, s_range) = (each(-6..=6), each(0..=6), each(3, 5), each(1, 5, 6))
+  network = Network { ..network_of([(14.4, -2.0)]), range: F64(range), s_range: F64(s_range) }
+  picks = record(half_speed_s(), network, at(14.4 + F64(east), F64(north - 2), 30.0))
+  squared = east * east + north * north
+  expect picks.count(:p) == Int(squared <= range * range)
+  expect picks.count(:s) == Int(squared <= min(range, s_range).pow(2))
+}
+
+test "S isn't picked in the same millisecond as P" {
+  network = network_of([(0.0, 0.0), (0.003, 0.0), (0.004, 0.0)])
+  expect phased(record(half_speed_s(), network, at(0.0, 0.0, 0.0)))
+    == ["0 P 0", "1 P 1", "2 P 1", "2 S 2"]
+}
+
+test "S isn't picked where the lumps get it there before P" {
+  crusts = ByWave { p: lumpy(half_space(), 0), s: lumpy(layered([(0.0, 4.9)]), 30) }
+  (network, event) = (samples.regional(), at(0.0, 0.0, 10.0))
+  early = network.stations.count(station => {
+    travel_ms(crusts.of(:s), event, station.point()) < travel_ms(crusts.p, event, station.point())
+  })
+
+  expect 0 < early < 9 and record(crusts, network, event).count(:s) == 9 - early
+}
+
+test "S has its own head waves, where P has none" {
+  // The critical ray goes 3 across for every 4 down, so S runs 33 km along the boundary.
+  crusts = without_lumps(layered([(0.0, 6), (8.0, 5.5)]), layered([(0.0, 3), (8.0, 5)]))
+  expect phased(record(crusts, network_of([(45.0, 0.0)]), at(0.0, 0.0, 0.0)))
+    == ["0 P 7500", "0 S 13267"]
+}
+
+test "S is timed through its own lumps" {
+  crusts = ByWave { p: lumpy(half_space(), 2), s: lumpy(layered([(0.0, 2.8)]), 10) }
+  event = at(-20.0, 7.0, 14.0)
+  picks = record(crusts, network_of([(45.0, -30.0)]), event)
+  seconds = finely_summed(crusts.of(:s), 0, event, at(45.0, -30.0, 0.0))
+  expect F64(picks.list[1].ms).is_near(1000.0 * seconds, 1.0)
 }

@@ -4,6 +4,7 @@ import ./arrivals { Network, Picks }
 import ./crust { Crust }
 import ./locator { Failure, Outcome, distinct_km, pick_rounding }
 import ./model { Point }
+import ./waves { p_only }
 
 pub data Event { truth: Point, picks: Picks, outcome: Outcome }
 
@@ -36,7 +37,7 @@ fn objection(rms: F64, true_rms: F64, error_km: F64) -> Failure? {
 }
 
 fn relocate(crust: Crust, network: Network, truth: Point) -> Event {
-  picks = arrivals.record(crust, network, truth)
+  picks = arrivals.record(p_only(crust), network, truth)
   var outcome = locator.locate(crust.model, network.stations, picks)
   if outcome is :located(found, rms) {
     true_rms = locator.rms_of_place(crust.model, network.stations, picks, truth)
@@ -54,7 +55,9 @@ pub fn run(crust: Crust, network: Network, truths: [Point]) -> List<Event> uses 
   claim every i in 0..truths.size { identical(result[i].truth, truths[i]) }
 
   // An event's picks are those that the network records of that event.
-  claim every event in result { event.picks == arrivals.record(crust, network, event.truth) }
+  claim every event in result {
+    event.picks == arrivals.record(p_only(crust), network, event.truth)
+  }
 
   // Too few stations is the reason exactly when fewer than four are in range.
   claim every event in result {

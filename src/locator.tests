@@ -3,9 +3,10 @@ import ./crust { Crust, Lumps, Strength }
 import ./samples {
   at, continent, drawn_trial, half_space, layered, lumpy, network_of, regional, rms_at,
 }
+import ./waves { p_only }
 
 fn relocate(model: Model, network: Network, event: Point, strength: Strength = 0) -> Outcome {
-  locate(model, network.stations, arrivals.record(lumpy(model, strength), network, event))
+  locate(model, network.stations, arrivals.record(p_only(lumpy(model, strength)), network, event))
 }
 
 fn is_near(outcome: Outcome, event: Point, km: F64) -> Bool {
@@ -131,7 +132,7 @@ test "a shallow event outside the network comes back" {
 test "with lumps, no place on a grid around the event fits better than the answer" {
   (model, network) = (continent(), regional())
   event = at(each(-25.0, 30.0), 12.0, each(7.0, 20.0))
-  picks = arrivals.record(lumpy(model, 6, u64(each(1..=3))), network, event)
+  picks = arrivals.record(p_only(lumpy(model, 6, u64(each(1..=3)))), network, event)
   :located(found, rms) = locate(model, network.stations, picks) else panic("it's well surrounded")
   expect found.point.distance_to(event) > 0.1
   expect rms.is_near(rms_at(model, network, picks, found.point), 1e-6)
@@ -159,7 +160,7 @@ test "with lumps, an event on the surface fits at least as well as its true loca
   ])
   event = at(-10.0, 10.0, 0.0)
   lumps = Lumps { strength: 5, size: 10.0, seed: 173 }
-  picks = arrivals.record(Crust { model, lumps }, network, event)
+  picks = arrivals.record(p_only(Crust { model, lumps }), network, event)
   outcome = locate(model, network.stations, picks)
   expect outcome is :located(_, rms) and rms <= rms_at(model, network, picks, event)
   expect is_near(outcome, event, 1.0)
@@ -170,7 +171,7 @@ test "with lumps, an event on the surface fits at least as well as its true loca
 test "any place's rms is that of its residuals about their mean" (seed: u32, strength: Strength) {
   trial = drawn_trial(seed, strength)
   (model, network) = (trial.crust.model, trial.network)
-  picks = arrivals.record(trial.crust, network, trial.truth)
+  picks = arrivals.record(p_only(trial.crust), network, trial.truth)
   for place in [trial.truth, at(3.0, -8.0, 11.0)] {
     expect rms_of_place(model, network.stations, picks, place)
       .is_near(rms_at(model, network, picks, place), 1e-9)
@@ -206,7 +207,7 @@ test is_rival {
 
 test "the origin time is found, and not assumed" {
   event = at(10.0, -20.0, 11.0)
-  picks = arrivals.record(lumpy(continent(), 0), regional(), event)
+  picks = arrivals.record(p_only(lumpy(continent(), 0)), regional(), event)
   late = Picks(picks.list.map(pick => Pick { ..pick, ms: pick.ms + 60_000 }))
   outcome = locate(continent(), regional().stations, late)
   expect is_near(outcome, event, 0.1)
@@ -261,7 +262,7 @@ test "a line of stations never chooses a side" {
   for seed in List.filled_by(40, i => i) + [1091] {
     trial = drawn_trial(seed, 5)
     network = network_of(trial.network.stations.map(station => (station.east, station.east)))
-    picks = arrivals.record(trial.crust, network, trial.truth)
+    picks = arrivals.record(p_only(trial.crust), network, trial.truth)
     if locate(trial.crust.model, network.stations, picks) is :located(found, _) {
       expect (found.point.east - found.point.north).abs() / 2.0.sqrt() < 0.05
     }
@@ -272,6 +273,7 @@ test "picks of a plane wave send the search away without end" {
   stations = regional().stations
   picks = Picks(List.filled_by(stations.size, i => Pick {
     station: i,
+    wave: :p,
     ms: (stations[i].east * 200.0).to_int_clamped(),
   }))
 

@@ -6,7 +6,10 @@ fn events() -> List<Event> {
   [
     Event {
       ..relocated(at(10.0, -5.0, 8.0), at(13.0, -9.0, 6.5), time: 0.1204, rms: 0.0317),
-      picks: Picks([Pick { station: 0, ms: 2500 }, Pick { station: 1, ms: 900 }]),
+      picks: Picks([
+        Pick { station: 0, wave: :p, ms: 2500 },
+        Pick { station: 1, wave: :p, ms: 900 },
+      ]),
     },
     failed(at(0.0, 0.0, 8.0), :too_few_stations),
     relocated(at(0.0, 1.0, 2.0), at(-0.0001, 1.0, 2.5), time: -0.0001),
