@@ -3,8 +3,8 @@ import parallel
 import ./arrivals { Network, Picks }
 import ./crust { Crust }
 import ./locator { Failure, Outcome, distinct_km, pick_rounding }
-import ./model { Point }
-import ./waves { p_only }
+import ./model { Model, Point }
+import ./waves { ByWave }
 
 pub data Event { truth: Point, picks: Picks, outcome: Outcome }
 
@@ -36,11 +36,11 @@ fn objection(rms: F64, true_rms: F64, error_km: F64) -> Failure? {
   if error_km < distinct_km or not is_as_good(true_rms, rms) { none } else { :ambiguous }
 }
 
-fn relocate(crust: Crust, network: Network, truth: Point) -> Event {
-  picks = arrivals.record(p_only(crust), network, truth)
-  var outcome = locator.locate(crust.model, network.stations, picks)
+fn relocate(crusts: ByWave<Crust>, models: ByWave<Model>, network: Network, truth: Point) -> Event {
+  picks = arrivals.record(crusts, network, truth)
+  var outcome = locator.locate(models, network.stations, picks)
   if outcome is :located(found, rms) {
-    true_rms = locator.rms_of_place(crust.model, network.stations, picks, truth)
+    true_rms = locator.rms_of_place(models, network.stations, picks, truth)
     if objection(rms, true_rms, found.point.distance_to(truth)) is some(failure) {
       outcome = :failed(failure)
     }
@@ -49,36 +49,42 @@ fn relocate(crust: Crust, network: Network, truth: Point) -> Event {
   Event { truth, picks, outcome }
 }
 
-pub fn run(crust: Crust, network: Network, truths: [Point]) -> List<Event> uses nothing {
+// All that the locator is told of the crust.
+fn plain_models(crusts: ByWave<Crust>) -> ByWave<Model> { crusts.map(crust => crust.model) }
+
+pub fn run(crusts: ByWave<Crust>, network: Network, truths: [Point]) -> List<Event> uses nothing {
   // No event is lost, repeated or moved, and the type of its outcome holds a location or a reason.
   claim result.size == truths.size
   claim every i in 0..truths.size { identical(result[i].truth, truths[i]) }
 
   // An event's picks are those that the network records of that event.
+  claim every event in result { event.picks == arrivals.record(crusts, network, event.truth) }
+
+  // Too few stations is the reason exactly when fewer than three are in range, or they make fewer
+  // than four picks.
   claim every event in result {
-    event.picks == arrivals.record(p_only(crust), network, event.truth)
+    in_range = network.stations.count(station => network.records(station, event.truth))
+    with_s =
+      network.stations.count(station => arrivals.picks_s(crusts, network, station, event.truth))
+    (event.outcome is :failed(:too_few_stations)) == (in_range < 3 or in_range + with_s < 4)
   }
 
-  // Too few stations is the reason exactly when fewer than four are in range.
-  claim every event in result {
-    (event.outcome is :failed(:too_few_stations))
-      == (network.stations.count(station => network.records(station, event.truth)) < 4)
-  }
-
-  // A location comes from the event's own picks and the plain model, and from nothing else.
+  // A location comes from the event's own picks and the plain models, and from nothing else.
   claim every event in result {
     if event.outcome is :located(_, _) {
-      identical(event.outcome, locator.locate(crust.model, network.stations, event.picks))
+      identical(event.outcome, locator.locate(plain_models(crusts), network.stations, event.picks))
     }
   }
 
   // The true location has nothing to say against it.
   claim every event in result {
     if event.outcome is :located(found, rms) {
-      true_rms = locator.rms_of_place(crust.model, network.stations, event.picks, event.truth)
+      true_rms =
+        locator.rms_of_place(plain_models(crusts), network.stations, event.picks, event.truth)
       is_fair(rms, true_rms, found.point.distance_to(event.truth))
     }
   }
 
-  parallel.map(truths, truth => relocate(crust, network, truth))
+  models = plain_models(crusts)
+  parallel.map(truths, truth => relocate(crusts, models, network, truth))
 }

@@ -1,14 +1,15 @@
 import ./samples {
-  Trial, at, continent, drawn_trial, failed, layered, lumpy, network_of, regional, relocated,
-  rms_at,
+  Trial, at, continent, drawn_s_trial, drawn_trial, failed, layered, lumpy, network_of, regional,
+  relocated, rms_at,
 }
+import ./waves { p_only }
 
 expect relocated(at(1.0, 2.0, 10.0), at(4.0, 1.0, 12.0)).mislocation() == at(3.0, -1.0, 2.0)
 expect failed(at(1.0, 2.0, 10.0), :ambiguous).mislocation() is none
 
 fn total_error(strength: crust.Strength) -> F64 {
   truths = List.filled_by(12, i => at(6.0 * F64(i) - 33.0, 20.0 - 4.0 * F64(i), 10.0))
-  run(lumpy(continent(), strength), regional(), truths).sum(event => {
+  run(p_only(lumpy(continent(), strength)), regional(), truths).sum(event => {
     :located(found, _) = event.outcome else panic("every event is inside the network")
     found.point.distance_to(event.truth)
   })
@@ -23,9 +24,9 @@ test "weak lumps pull events off in proportion to their strength" {
 test "an event that fails doesn't affect the others" {
   network = Network { ..regional(), range: 90.0 }
   (inside, outside) = (at(0.0, 0.0, 10.0), at(500.0, 0.0, 10.0))
-  events = run(lumpy(continent(), 5), network, [outside, inside, outside])
+  events = run(p_only(lumpy(continent(), 5)), network, [outside, inside, outside])
   expect events.map(event => event.picks.list.size) == [0, 9, 0]
-  expect events[1] == run(lumpy(continent(), 5), network, [inside])[0]
+  expect events[1] == run(p_only(lumpy(continent(), 5)), network, [inside])[0]
 }
 
 // The answer's rms and the true location's, in seconds, and how far apart they are.
@@ -41,7 +42,7 @@ test objection {
   0.013, 0.013, 9.0  => :ambiguous
 }
 
-fn run_trial(trial: Trial) -> Event { run(trial.crust, trial.network, [trial.truth])[0] }
+fn run_trial(trial: Trial) -> Event { run(trial.crusts, trial.network, [trial.truth])[0] }
 
 // The search alone puts these 28.7 km and 1.5 km from where they were. The first is in a notch in
 // the misfit, beside a plain where every pick is the same head wave.
@@ -58,25 +59,27 @@ test "an answer is ambiguous if the true location is a rival that the search mis
       at(-85.65, 22.8, 15.9),
     ),
   )
-  expect run_trial(Trial { crust: lumpy(model, 0), network, truth }).outcome == :failed(:ambiguous)
+  expect run_trial(Trial { crusts: p_only(lumpy(model, 0)), network, truth }).outcome
+    == :failed(:ambiguous)
 }
 
 // The search alone puts it 1.6 km from where it was, with an rms of 5 ms.
 test "an answer that fits worse than the true location is reported as a miss" {
   model = layered([(0.0, 5.02), (9.5, 6.25), (23.6, 6.43), (25.5, 6.41), (28.9, 6.67)])
   network = network_of([(28.1, -10.9), (19.0, -17.4), (17.4, -15.9), (-9.5, 5.9)])
-  trial = Trial { crust: lumpy(model, 0), network, truth: at(1.2, 3.45, 8.3) }
+  trial = Trial { crusts: p_only(lumpy(model, 0)), network, truth: at(1.2, 3.45, 8.3) }
   expect run_trial(trial).outcome == :failed(:missed_best_fit)
 }
 
 fn expect_to_come_back(trial: Trial) {
   event = run_trial(trial)
-  expect rms_at(trial.crust.model, trial.network, event.picks, trial.truth) <= 0.0005
+  expect rms_at(trial.models(), trial.network, event.picks, trial.truth) <= 0.0005
   if event.outcome is :located(found, _) { expect found.point.distance_to(trial.truth) < 1.0 }
 }
 
 test "with no lumps, an event in a drawn study comes back or is reported" (seed: u32) {
   expect_to_come_back(drawn_trial(seed, 0))
+  expect_to_come_back(drawn_s_trial(seed, 0, 0))
 }
 
 type Step = Int where -3 <= it <= 3
@@ -90,18 +93,19 @@ test "with no lumps, an event among oddly placed stations comes back or is repor
 ) {
   network = network_of(steps.map(((x, y)) => (15.0 * F64(x), 15.0 * F64(y))))
   truth = at(15.0 * F64(east), 15.0 * F64(north), F64(depth) / 4.0)
-  expect_to_come_back(Trial { crust: lumpy(continent(), 0), network, truth })
+  expect_to_come_back(Trial { crusts: p_only(lumpy(continent(), 0)), network, truth })
 }
 
 test "an answer in a drawn study has the rms that it says, and fits as well as the truth" (
   seed: u32,
   strength: crust.Strength,
+  s_strength: crust.Strength,
 ) {
-  trial = drawn_trial(seed, strength)
+  trial = each(drawn_trial(seed, strength), drawn_s_trial(seed, strength, s_strength))
   event = run_trial(trial)
   if event.outcome is :located(found, rms) {
-    true_rms = rms_at(trial.crust.model, trial.network, event.picks, trial.truth)
-    expect rms.is_near(rms_at(trial.crust.model, trial.network, event.picks, found.point), 1e-6)
+    true_rms = rms_at(trial.models(), trial.network, event.picks, trial.truth)
+    expect rms.is_near(rms_at(trial.models(), trial.network, event.picks, found.point), 1e-6)
     expect rms <= true_rms.hypot(0.0005)
     expect found.point.depth >= 0.0
   }
@@ -111,13 +115,19 @@ test "an answer in a drawn study has the rms that it says, and fits as well as t
 test "in drawn studies, the search needs no correcting, and relocates most events" {
   set_time_limit(120s)
   strength = crust.Percent(each(0, 5))
+  has_s = each(false, true)
   var relocated_count = 0
   for seed in 0..100 {
-    trial = drawn_trial(seed, strength)
+    trial = if has_s {
+      drawn_s_trial(seed, strength, strength)
+    } else {
+      drawn_trial(seed, strength)
+    }
+
     event = run_trial(trial)
-    expect event.outcome == locator.locate(trial.crust.model, trial.network.stations, event.picks)
+    expect event.outcome == locator.locate(trial.models(), trial.network.stations, event.picks)
     if event.outcome is :located(_, rms) {
-      expect rms <= rms_at(trial.crust.model, trial.network, event.picks, trial.truth) + 1e-6
+      expect rms <= rms_at(trial.models(), trial.network, event.picks, trial.truth) + 1e-6
       relocated_count += 1
     }
   }

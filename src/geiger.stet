@@ -2,6 +2,7 @@
 // model's times fit the picks as well as they can nearby.
 import ./model { Model, Point }
 import ./rays
+import ./waves { ByWave, Wave }
 
 // A place and an origin time in seconds, or else a change to those, or a slope along each of them.
 pub data Hypocentre { point: Point, time: F64 }
@@ -14,7 +15,7 @@ fn Hypocentre.of_parts(parts: [F64; 4]) -> Hypocentre {
   Hypocentre { point: Point { east: parts[0], north: parts[1], depth: parts[2] }, time: parts[3] }
 }
 
-pub data Reading { station: Point, seconds: F64 }
+pub data Reading { station: Point, wave: Wave, seconds: F64 }
 
 // `misfit` is the sum of the squares of the residuals. A fit isn't settled if it was still on the
 // move when the search gave up.
@@ -26,11 +27,11 @@ pub type DepthRule = free | held
 // it.
 type Linearized { misfit: F64, curvature: [[F64; 4]; 4], pull: Hypocentre }
 
-fn linearize(model: Model, readings: [Reading], trial: Hypocentre) -> Linearized {
+fn linearize(models: ByWave<Model>, readings: [Reading], trial: Hypocentre) -> Linearized {
   var misfit = 0.0, curvature = [[0.0; 4]; 4], pull = Hypocentre.of_parts([0.0; 4])
   for reading in readings {
     distance = reading.station.distance_across(trial.point)
-    ray = rays.first_ray(model, trial.point.depth, distance)
+    ray = rays.first_ray(models.of(reading.wave), trial.point.depth, distance)
     residual = reading.seconds - trial.time - ray.seconds
     away = (trial.point - reading.station)
       * if distance > 0.0 { ray.slowness / distance } else { 0.0 }
@@ -97,17 +98,22 @@ const settled_seconds = 1e-5
 // A trial that's farther than this from a station has left the Earth.
 const runaway_km = 20_000.0
 
-pub fn descend(model: Model, readings: [Reading], start: Hypocentre, depth_rule: DepthRule) -> Fit {
+pub fn descend(
+  models: ByWave<Model>,
+  readings: [Reading],
+  start: Hypocentre,
+  depth_rule: DepthRule,
+) -> Fit {
   require not readings.is_empty(), start.point.depth >= 0.0
 
-  var trial = start, here = linearize(model, readings, start), damping = first_damping
+  var trial = start, here = linearize(models, readings, start), damping = first_damping
   for _ in 0..max_steps {
     next = next_trial(trial, here, damping, depth_rule)
     if not (next.point.distance_to(readings[0].station) < runaway_km) { break }
     is_tiny = next.point.distance_to(trial.point) < settled_km
       and (next.time - trial.time).abs() < settled_seconds
 
-    there = linearize(model, readings, next)
+    there = linearize(models, readings, next)
     is_better = there.misfit < here.misfit
     if is_better {
       trial = next

@@ -1,4 +1,5 @@
 import ./samples { at, continent, half_space }
+import ./waves { p_only }
 
 const stations = [
   at(0.0, 0.0, 0.0),
@@ -12,6 +13,7 @@ const stations = [
 fn readings_of(model: Model, event: Point) -> List<Reading> {
   stations.map(station => Reading {
     station,
+    wave: :p,
     seconds: 7.0 + rays.first_ray(model, event.depth, event.distance_across(station)).seconds,
   })
 }
@@ -28,13 +30,13 @@ test "four equations are solved" {
 test "exact times lead back to the hypocentre and its origin time" {
   model = each(half_space(), continent())
   event = each(at(6.0, -9.0, 12.0), at(-10.0, 14.0, 5.0))
-  fit = descend(model, readings_of(model, event), start, :free)
+  fit = descend(p_only(model), readings_of(model, event), start, :free)
   expect fit.is_settled and fit.misfit < 1e-10
   expect fit.hypocentre.point.distance_to(event) < 1e-3 and fit.hypocentre.time.is_near(7.0, 1e-4)
 }
 
 test "a held depth doesn't move, and the rest does" {
-  fit = descend(half_space(), readings_of(half_space(), at(6.0, -9.0, 9.0)), start, :held)
+  fit = descend(p_only(half_space()), readings_of(half_space(), at(6.0, -9.0, 9.0)), start, :held)
   expect fit.is_settled and fit.hypocentre.point.depth == 8.0
   expect fit.hypocentre.point.distance_across(at(6.0, -9.0, 0.0)) < 0.5
 }
@@ -42,6 +44,6 @@ test "a held depth doesn't move, and the rest does" {
 test "picks that ask for a source in the air get one on the surface" {
   var readings = readings_of(half_space(), at(2.0, 1.0, 0.0))
   readings[0].seconds -= 0.3
-  fit = descend(half_space(), readings, start, :free)
+  fit = descend(p_only(half_space()), readings, start, :free)
   expect fit.is_settled and fit.hypocentre.point.depth == 0.0
 }

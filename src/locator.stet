@@ -1,9 +1,10 @@
-// Locates an event from its picks and the plain model. It's told nothing of the lumps, of the true
-// location or of the origin time.
+// Locates an event from its picks and each wave's plain model. It's told nothing of the lumps, of
+// the true location or of the origin time.
 import ./arrivals { Picks, Station }
 import ./geiger { DepthRule, Fit, Hypocentre, Reading }
 import ./model { Model, Point }
 import ./rays
+import ./waves { ByWave }
 
 pub table Failure  | reason: Str {
   too_few_stations | "too few stations"
@@ -17,6 +18,9 @@ pub type Outcome = located(hypocentre: Hypocentre, rms: F64) | failed(Failure)
 
 // There are four unknowns: east, north, depth and the origin time.
 const least_picks = 4
+
+// Two stations are always in a line, whatever they pick.
+const least_stations = 3
 
 // Two fits that are this far apart are different answers.
 pub const distinct_km = 1.0
@@ -33,7 +37,7 @@ pub const pick_rounding = 0.0005
 
 // Every fit that has been tried. Layers give the misfit several valleys, and creases at which a
 // descent can stall, so one descent isn't enough.
-type Search { model: read Model, readings: [Reading], fits: List<Fit> = [] }
+type Search { models: read ByWave<Model>, readings: [Reading], fits: List<Fit> = [] }
 
 fn Search.best(self) -> Fit {
   @fits.min_by(fit => fit.misfit) else panic("a search begins with a descent")
@@ -47,7 +51,7 @@ fn Search.farthest_station(self) -> Point {
 }
 
 fn Search.descend_from(edit self, start: Hypocentre, depth_rule: DepthRule) -> Fit {
-  fit = geiger.descend(@model, @readings, start, depth_rule)
+  fit = geiger.descend(@models, @readings, start, depth_rule)
   @fits.push(fit)
   fit
 }
@@ -56,7 +60,8 @@ fn at_depth(hypocentre: Hypocentre, depth: F64) -> Hypocentre {
   Hypocentre { ..hypocentre, point: Point { ..hypocentre.point, depth } }
 }
 
-// The depth that's `share` of the way down a layer. The last is taken to be 40 km thick.
+// The depth that's `share` of the way down a layer. The last is taken to be 40 km thick. Both
+// waves' models have the same boundaries.
 fn depth_in(model: Model, layer: Size, share: F64) -> F64 {
   top = model.layers[layer].top
   thickness = if model.layers.get(layer + 1) is some(next) { next.top - top } else { 40.0 }
@@ -91,7 +96,7 @@ fn Search.try_spiral(edit self) {
     angle = F64(i) * golden_angle
 
     // The layers take turns, and an irrational stride never tries the same depth twice.
-    depth = depth_in(@model, i % @model.layers.size, (F64(i + 1) * 2.0.sqrt()).floor_mod(1.0))
+    depth = depth_in(@models.p, i % @models.p.layers.size, (F64(i + 1) * 2.0.sqrt()).floor_mod(1.0))
     offset = Point { east: radius * angle.cos(), north: radius * angle.sin(), depth }
     @try_start(Hypocentre { point: first.station + offset, time: first.seconds })
   }
@@ -100,9 +105,9 @@ fn Search.try_spiral(edit self) {
 // Scans down through the layers, under the best epicentre so far.
 fn Search.try_depths(edit self) {
   start = @best().hypocentre
-  for layer in 0..@model.layers.size {
+  for layer in 0..@models.p.layers.size {
     for share in [0.02, 0.18, 0.34, 0.5, 0.66, 0.82, 0.98] {
-      @try_start(at_depth(start, depth_in(@model, layer, share)))
+      @try_start(at_depth(start, depth_in(@models.p, layer, share)))
     }
   }
 }
@@ -180,10 +185,10 @@ fn Search.has_rival(self, best: Fit) -> Bool {
 }
 
 // The residuals at a place, with the origin time that suits it best.
-fn residuals_at(model: Model, readings: [Reading], place: Point) -> List<F64> {
+fn residuals_at(models: ByWave<Model>, readings: [Reading], place: Point) -> List<F64> {
   origins = readings.map(reading => {
-    reading.seconds
-      - rays.first_ray(model, place.depth, reading.station.distance_across(place)).seconds
+    distance = reading.station.distance_across(place)
+    reading.seconds - rays.first_ray(models.of(reading.wave), place.depth, distance).seconds
   })
 
   origin = origins.sum() / F64(origins.size)
@@ -194,7 +199,7 @@ fn residuals_at(model: Model, readings: [Reading], place: Point) -> List<F64> {
 // between them. The best fit needn't be one of the two, since rounding can favour a place nearby.
 fn Search.has_twins(self, best: Fit) -> Bool {
   places = @contenders(best)
-  residuals = places.map(place => residuals_at(@model, @readings, place))
+  residuals = places.map(place => residuals_at(@models, @readings, place))
   for i in 0..places.size {
     for j in 0..i {
       if places[i].distance_to(places[j]) >= twin_km and are_alike(residuals[i], residuals[j]) {
@@ -214,8 +219,8 @@ fn are_alike(times: [F64], others: [F64]) -> Bool {
   true
 }
 
-fn best_outcome(model: Model, readings: [Reading]) -> Outcome {
-  var search = Search { model, readings }
+fn best_outcome(models: ByWave<Model>, readings: [Reading]) -> Outcome {
+  var search = Search { models, readings }
   search.try_spiral()
   search.try_depths()
   search.try_distances()
@@ -231,19 +236,24 @@ fn best_outcome(model: Model, readings: [Reading]) -> Outcome {
 fn readings_of(stations: [Station], picks: Picks) -> List<Reading> {
   picks.list.map(pick => Reading {
     station: stations[pick.station].point(),
+    wave: pick.wave,
     seconds: F64(pick.ms) / 1000.0,
   })
 }
 
 // The root mean square of the residuals at a place, with the origin time that suits it best.
-pub fn rms_of_place(model: Model, stations: [Station], picks: Picks, place: Point) -> F64 {
-  residuals = residuals_at(model, readings_of(stations, picks), place)
+pub fn rms_of_place(models: ByWave<Model>, stations: [Station], picks: Picks, place: Point) -> F64 {
+  residuals = residuals_at(models, readings_of(stations, picks), place)
   (residuals.sum(time => time * time) / F64(residuals.size)).sqrt()
 }
 
-pub fn locate(model: Model, stations: [Station], picks: Picks) -> Outcome {
-  claim (result is :failed(:too_few_stations)) == (picks.list.size < 4)
+pub fn locate(models: ByWave<Model>, stations: [Station], picks: Picks) -> Outcome {
+  claim (result is :failed(:too_few_stations)) == (picks.list.size < 4 or picks.count(:p) < 3)
 
-  if picks.list.size < least_picks { return :failed(:too_few_stations) }
-  best_outcome(model, readings_of(stations, picks))
+  // Every station that picks anything has one P pick.
+  if picks.list.size < least_picks or picks.count(:p) < least_stations {
+    return :failed(:too_few_stations)
+  }
+
+  best_outcome(models, readings_of(stations, picks))
 }

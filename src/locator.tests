@@ -1,12 +1,17 @@
 import ./arrivals { Network, Pick }
 import ./crust { Crust, Lumps, Strength }
 import ./samples {
-  at, continent, drawn_trial, half_space, layered, lumpy, network_of, regional, rms_at,
+  at, continent, continent_s, drawn_s_trial, drawn_trial, half_space, layered, lumpy, network_of,
+  regional, rms_at,
 }
 import ./waves { p_only }
 
 fn relocate(model: Model, network: Network, event: Point, strength: Strength = 0) -> Outcome {
-  locate(model, network.stations, arrivals.record(p_only(lumpy(model, strength)), network, event))
+  locate(
+    p_only(model),
+    network.stations,
+    arrivals.record(p_only(lumpy(model, strength)), network, event),
+  )
 }
 
 fn is_near(outcome: Outcome, event: Point, km: F64) -> Bool {
@@ -36,7 +41,7 @@ test "with no lumps, no event is put in the wrong place" (east: i8, north: i8, d
 fn exact_study(seed: Int, stretch: Point) -> (Model, List<Reading>, Point) {
   trial = drawn_trial(seed, 0)
   model =
-    layered(trial.crust.model.layers.map(layer => (layer.top * stretch.depth, layer.velocity)))
+    layered(trial.crusts.p.model.layers.map(layer => (layer.top * stretch.depth, layer.velocity)))
   truth = at(
     trial.truth.east * stretch.east,
     trial.truth.north * stretch.east,
@@ -46,7 +51,7 @@ fn exact_study(seed: Int, stretch: Point) -> (Model, List<Reading>, Point) {
   readings = trial.network.stations.map(station => {
     place = at(station.east * stretch.east, station.north * stretch.north, 0.0)
     seconds = rays.first_ray(model, truth.depth, truth.distance_across(place)).seconds
-    Reading { station: place, seconds }
+    Reading { station: place, wave: :p, seconds }
   })
 
   (model, readings.sorted_by(reading => reading.seconds), truth)
@@ -64,7 +69,7 @@ test "with no lumps and no rounding, an event comes back to within 100 m or is r
   var relocated_count = 0
   for seed in 0..60 {
     (model, readings, truth) = exact_study(seed, stretch)
-    if best_outcome(model, readings) is :located(found, _) {
+    if best_outcome(p_only(model), readings) is :located(found, _) {
       expect found.point.distance_to(truth) < 0.1
       relocated_count += 1
     }
@@ -133,14 +138,15 @@ test "with lumps, no place on a grid around the event fits better than the answe
   (model, network) = (continent(), regional())
   event = at(each(-25.0, 30.0), 12.0, each(7.0, 20.0))
   picks = arrivals.record(p_only(lumpy(model, 6, u64(each(1..=3)))), network, event)
-  :located(found, rms) = locate(model, network.stations, picks) else panic("it's well surrounded")
+  :located(found, rms) =
+    locate(p_only(model), network.stations, picks) else panic("it's well surrounded")
   expect found.point.distance_to(event) > 0.1
-  expect rms.is_near(rms_at(model, network, picks, found.point), 1e-6)
+  expect rms.is_near(rms_at(p_only(model), network, picks, found.point), 1e-6)
   for depth in 0..40 {
     for east in -6..=6 {
       for north in -6..=6 {
         place = at(event.east + F64(east) / 2.0, event.north + F64(north) / 2.0, F64(depth))
-        expect rms <= rms_at(model, network, picks, place)
+        expect rms <= rms_at(p_only(model), network, picks, place)
       }
     }
   }
@@ -161,20 +167,20 @@ test "with lumps, an event on the surface fits at least as well as its true loca
   event = at(-10.0, 10.0, 0.0)
   lumps = Lumps { strength: 5, size: 10.0, seed: 173 }
   picks = arrivals.record(p_only(Crust { model, lumps }), network, event)
-  outcome = locate(model, network.stations, picks)
-  expect outcome is :located(_, rms) and rms <= rms_at(model, network, picks, event)
+  outcome = locate(p_only(model), network.stations, picks)
+  expect outcome is :located(_, rms) and rms <= rms_at(p_only(model), network, picks, event)
   expect is_near(outcome, event, 1.0)
 }
 
 // The experiment's check and its claim both call `rms_of_place`, so they would share a mistake in
 // it.
 test "any place's rms is that of its residuals about their mean" (seed: u32, strength: Strength) {
-  trial = drawn_trial(seed, strength)
-  (model, network) = (trial.crust.model, trial.network)
-  picks = arrivals.record(p_only(trial.crust), network, trial.truth)
+  trial = each(drawn_trial(seed, strength), drawn_s_trial(seed, strength, 5))
+  (models, network) = (trial.models(), trial.network)
+  picks = arrivals.record(trial.crusts, network, trial.truth)
   for place in [trial.truth, at(3.0, -8.0, 11.0)] {
-    expect rms_of_place(model, network.stations, picks, place)
-      .is_near(rms_at(model, network, picks, place), 1e-9)
+    expect rms_of_place(models, network.stations, picks, place)
+      .is_near(rms_at(models, network, picks, place), 1e-9)
   }
 }
 
@@ -193,9 +199,9 @@ fn is_rival(km: F64, ms_squared: F64) -> Bool {
     misfit: 0.01 + ms_squared / 1e6,
   }
 
-  model = half_space()
-  readings = List.filled(4, Reading { station: at(0.0, 0.0, 0.0), seconds: 1.0 })
-  Search { model, readings, fits: [best, other] }.has_rival(best)
+  models = p_only(half_space())
+  readings = List.filled(4, Reading { station: at(0.0, 0.0, 0.0), wave: :p, seconds: 1.0 })
+  Search { models, readings, fits: [best, other] }.has_rival(best)
 }
 
 // Rounding four picks can add up to 1 square millisecond.
@@ -209,7 +215,7 @@ test "the origin time is found, and not assumed" {
   event = at(10.0, -20.0, 11.0)
   picks = arrivals.record(p_only(lumpy(continent(), 0)), regional(), event)
   late = Picks(picks.list.map(pick => Pick { ..pick, ms: pick.ms + 60_000 }))
-  outcome = locate(continent(), regional().stations, late)
+  outcome = locate(p_only(continent()), regional().stations, late)
   expect is_near(outcome, event, 0.1)
   expect outcome is :located(found, _) and found.time.is_near(60.0, 0.01)
 }
@@ -262,8 +268,8 @@ test "a line of stations never chooses a side" {
   for seed in List.filled_by(40, i => i) + [1091] {
     trial = drawn_trial(seed, 5)
     network = network_of(trial.network.stations.map(station => (station.east, station.east)))
-    picks = arrivals.record(p_only(trial.crust), network, trial.truth)
-    if locate(trial.crust.model, network.stations, picks) is :located(found, _) {
+    picks = arrivals.record(trial.crusts, network, trial.truth)
+    if locate(trial.models(), network.stations, picks) is :located(found, _) {
       expect (found.point.east - found.point.north).abs() / 2.0.sqrt() < 0.05
     }
   }
@@ -277,5 +283,41 @@ test "picks of a plane wave send the search away without end" {
     ms: (stations[i].east * 200.0).to_int_clamped(),
   }))
 
-  expect locate(half_space(), stations, picks) == :failed(:no_convergence)
+  expect locate(p_only(half_space()), stations, picks) == :failed(:no_convergence)
+}
+
+fn continent_waves() -> ByWave<Model> { ByWave { p: continent(), s: continent_s() } }
+
+fn relocate_with_s(models: ByWave<Model>, network: Network, event: Point) -> Outcome {
+  picks = arrivals.record(models.map(plain => lumpy(plain, 0)), network, event)
+  locate(models, network.stations, picks)
+}
+
+test "S ties down the depth where every P pick is the same head wave" {
+  event = at(25.0, 15.0, 1.0)
+  expect is_near(relocate_with_s(continent_waves(), regional(), event), event, 0.1)
+}
+
+test "with S, it takes four picks from three stations" {
+  var network = network_of([(0.0, 2.0), (30.0, 0.0), (-20.0, 25.0)])
+  (models, event) = (ByWave { p: half_space(), s: layered([(0.0, 2.9)]) }, at(3.0, 8.0, 10.0))
+  expect relocate_with_s(models, Network { stations: network.stations.first_items(2) }, event)
+    == :failed(:too_few_stations)
+  for edit station in network.stations[1..] { station.is_p_only = true }
+  expect is_near(relocate_with_s(models, network, event), event, 0.1)
+
+  // Under layers, a place at 2.5 km fits those four picks just as well.
+  expect relocate_with_s(continent_waves(), network, event) == :failed(:ambiguous)
+  network.stations[0].is_p_only = true
+  expect relocate_with_s(models, network, event) == :failed(:too_few_stations)
+}
+
+test "S can't choose a side of a line of stations, or a bearing from one place" {
+  km = each(0.02, 1.0)
+  network = each(
+    network_of([(-9.0 * km, 0.0), (5.0 * km, 0.0), (16.0 * km, 0.0)]),
+    network_of([(0.0, 0.0), (0.0, 0.0), (16.0 * km, 0.0)]),
+    network_of([(0.0, 0.0), (0.0, 0.0), (0.0, 0.0)]),
+  )
+  expect relocate_with_s(continent_waves(), network, at(0.0, 9.6, 7.2) * km) == :failed(:ambiguous)
 }

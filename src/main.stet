@@ -8,6 +8,7 @@ import ./map
 import ./plot { Exaggeration }
 import ./study { Study }
 import ./tables
+import ./waves { p_only }
 
 // Maps how far hidden lumps in the crust pull earthquake locations off, and prints the errors.
 data Options {
@@ -63,9 +64,9 @@ fn write(path: Path?, contents: [u8]) {
 fn run(options: Options) {
   // The bounds on a velocity are those of the strength that was asked for, and of the study's
   // model.
-  claim before experiment.run(crust, _, _) {
-    crust.lumps.strength == options.strength
-      and any read_study(_) returned loaded { identical(crust.model, loaded.model) }
+  claim before experiment.run(crusts, _, _) {
+    crusts.p.lumps.strength == options.strength
+      and any read_study(_) returned loaded { identical(crusts.p.model, loaded.model) }
   }
 
   // It gets all of the study's stations, its range, and every event on its grid.
@@ -86,7 +87,7 @@ fn run(options: Options) {
 
   lumps = Lumps { strength: options.strength, size: options.lump_size, seed: options.seed }
   crust = Crust { model: given.model, lumps }
-  events = experiment.run(crust, given.network, given.grid.events())
+  events = experiment.run(p_only(crust), given.network, given.grid.events())
 
   write(options.map.path(), map.draw(given, crust, events, options.exaggerate).ppm())
   if options.picks is some(file) {

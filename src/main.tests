@@ -133,7 +133,7 @@ test "the options are used as given, and have the defaults that README.md says" 
     )
     given = study.parse(small_study)
     crust = Crust { model: given.model, lumps }
-    events = experiment.run(crust, given.network, given.grid.events())
+    events = experiment.run(p_only(crust), given.network, given.grid.events())
     expect run_mapping("study {options}").stdout == tables.errors(events)
     expect read_file_bytes("map.ppm") == map.draw(given, crust, events, exaggeration).ppm()
   })

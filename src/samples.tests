@@ -8,6 +8,7 @@ import ./geiger { Hypocentre }
 import ./locator { Failure }
 import ./model { Coordinate, Depth, Layer, Model, Point, RockVelocity, Velocity }
 import ./rays
+import ./waves { ByWave, p_only }
 
 pub fn layered(layers: [(Depth, RockVelocity)], floor: RockVelocity = 1) -> Model {
   Model(layers.map(((top, velocity)) => Layer { top, velocity }), floor)
@@ -18,6 +19,11 @@ pub fn half_space() -> Model { layered([(0.0, 5)]) }
 // Sediments, an upper and a lower crust, and the mantle.
 pub fn continent() -> Model {
   layered([(0.0, 4.5), (3.0, 5.9), (16.0, 6.6), (32.0, 8)], floor: 4.3)
+}
+
+// Its sediments are far slower for S, so the two waves' rays differ.
+pub fn continent_s() -> Model {
+  layered([(0.0, 2.2), (3.0, 3.4), (16.0, 3.8), (32.0, 4.5)], floor: 2)
 }
 
 pub fn lumpy(model: Model, strength: Strength, seed: u64 = 1) -> Crust {
@@ -45,7 +51,9 @@ pub fn regional() -> Network {
   ])
 }
 
-pub data Trial { crust: Crust, network: Network, truth: Point }
+pub data Trial { crusts: ByWave<Crust>, network: Network, truth: Point }
+
+pub fn Trial.models(self) -> ByWave<Model> { @crusts.map(crust => crust.model) }
 
 // From one layer to six. About one in four is slower than the one above it.
 fn drawn_model(edit rng: random.Rng) -> Model {
@@ -78,14 +86,36 @@ pub fn drawn_trial(seed: Int, strength: Strength) -> Trial {
 
   truth = at(F64(rng.between(-reach, reach)) * 0.15, F64(rng.between(-reach, reach)) * 0.15, depth)
   lumps = Lumps { strength, size: F64(rng.between(10, 60)), seed: rng.next() }
-  Trial { crust: Crust { model, lumps }, network: network_of(places), truth }
+  Trial { crusts: p_only(Crust { model, lumps }), network: network_of(places), truth }
+}
+
+// The same study with S, and often with a station fewer. In half of them, S is the same share of P
+// in every layer, so that its rays are P's and tell the locator less.
+pub fn drawn_s_trial(seed: Int, strength: Strength, s_strength: Strength) -> Trial {
+  var trial = drawn_trial(seed, strength), rng = random.new(-1 - seed)
+  (percent, spread) = (rng.between(50, 65), 15 * rng.below(2))
+  layers = trial.crusts.p.model.layers.map(layer => Layer {
+    top: layer.top,
+    velocity: Velocity.units(layer.velocity.units / 100 * (percent + rng.between(-spread, spread))),
+  })
+
+  lumps = Lumps { ..trial.crusts.p.lumps, strength: s_strength }
+  trial.crusts.s = Crust { model: Model(layers, 0.5), lumps }
+  if rng.below(2) == 0 { _ = trial.network.stations.pop() }
+  p_only_quarters = rng.below(4)
+  for edit station in trial.network.stations[1..] {
+    station.is_p_only = rng.below(4) < p_only_quarters
+  }
+
+  trial
 }
 
 // The residuals' root mean square at a place, with the origin time that suits it best.
 // It's kept apart from the locator's own, so that one slip can't change both.
-pub fn rms_at(model: Model, network: Network, picks: Picks, place: Point) -> F64 {
+pub fn rms_at(models: ByWave<Model>, network: Network, picks: Picks, place: Point) -> F64 {
   delays = picks.list.map(pick => {
     distance = place.distance_across(network.stations[pick.station].point())
+    model = if pick.wave is :s and models.s is some(s) { s } else { models.p }
     F64(pick.ms) / 1000.0 - rays.first_ray(model, place.depth, distance).seconds
   })
 

@@ -16,3 +16,7 @@ pub fn ByWave.of(self, wave: Wave) -> read T {
     :s => @s else panic("there are only S picks when S is in use")
   }
 }
+
+pub fn ByWave.map<T, R>(self, f: fn(T) -> R) -> ByWave<R> {
+  ByWave { p: f(@p), s: @s.map(s => f(s)) }
+}
