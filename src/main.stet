@@ -66,7 +66,7 @@ fn run(options: Options) {
   // model.
   claim before experiment.run(crusts, _, _) {
     crusts.p.lumps.strength == options.strength
-      and any read_study(_) returned loaded { identical(crusts.p.model, loaded.model) }
+      and any read_study(_) returned loaded { identical(crusts.p.model, loaded.models.p) }
   }
 
   // It gets all of the study's stations, its range, and every event on its grid.
@@ -86,7 +86,7 @@ fn run(options: Options) {
   }
 
   lumps = Lumps { strength: options.strength, size: options.lump_size, seed: options.seed }
-  crust = Crust { model: given.model, lumps }
+  crust = Crust { model: given.models.p, lumps }
   events = experiment.run(p_only(crust), given.network, given.grid.events())
 
   write(options.map.path(), map.draw(given, crust, events, options.exaggerate).ppm())

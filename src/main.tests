@@ -132,7 +132,7 @@ test "the options are used as given, and have the defaults that README.md says" 
       ),
     )
     given = study.parse(small_study)
-    crust = Crust { model: given.model, lumps }
+    crust = Crust { model: given.models.p, lumps }
     events = experiment.run(p_only(crust), given.network, given.grid.events())
     expect run_mapping("study {options}").stdout == tables.errors(events)
     expect read_file_bytes("map.ppm") == map.draw(given, crust, events, exaggeration).ppm()
@@ -202,7 +202,8 @@ test "a bad study is refused, with its line" with scenarios {
   with_tool(() => {
     write_file("typo", "floor 4\nlayer 0\n")
     write_file("empty", "")
-    expect run_mapping("typo --strength 5") == refusal(2, "typo:2: expected `layer TOP VELOCITY`")
+    expect run_mapping("typo --strength 5")
+      == refusal(2, "typo:2: expected `layer TOP P` or `layer TOP P S`")
     expect run_mapping("empty --strength 5") == refusal(2, "empty: there's no `floor` line")
     expect run_mapping("gone --strength 5") == refusal(2, "gone: no such file or folder")
   })

@@ -1,5 +1,6 @@
 import ./samples { at, half_space, lumpy, network_of, relocated }
 import ./study { Grid }
+import ./waves { p_only }
 
 expect [number(2.5), number(-0.0001), number(20_000.0), number(0.1 + 0.2)]
   == ["2.5", "0", "20000", "0.3"]
@@ -16,7 +17,7 @@ test "there's a cell for every plot, and room for the key" {
 test "each depth's events are in their own plot" {
   depths: List<F64> = [5.0, 10.0, 15.0, 20.0]
   study = Study {
-    model: half_space(),
+    models: p_only(half_space()),
     network: network_of([(-10.0, -10.0), (10.0, 10.0)]),
     grid: Grid { easts: [0.0], norths: [0.0], depths },
   }
@@ -34,7 +35,7 @@ test "each depth's events are in their own plot" {
 // from -86 to 26 km north, at 7.5 pixels to the kilometre. Its one event is 1.5 km too deep.
 fn lopsided_map() -> Canvas {
   study = Study {
-    model: half_space(),
+    models: p_only(half_space()),
     network: network_of([(0.0, -80.0), (100.0, 20.0)]),
     grid: Grid { easts: [40.0], norths: [-20.0], depths: [7.0] },
   }
@@ -84,7 +85,7 @@ fn is_blank(picture: Canvas, x: Int, top: Int, bottom: Int) -> Bool {
 
 test "a small study far from the origin keeps the whole of its labels" {
   study = Study {
-    model: half_space(),
+    models: p_only(half_space()),
     network: network_of([(0.0, -1200.5), (1.0, -1199.5)]),
     grid: Grid { easts: [0.5], norths: [-1200.0], depths: [1.0] },
   }

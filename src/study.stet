@@ -1,9 +1,10 @@
 // Reads a study file, which gives the model, the stations and the grid of true events.
 import ./arrivals { Network, Station }
 import ./model { Coordinate, Depth, Layer, Model, Point, RockVelocity, Velocity, to_micrometre }
+import ./waves { ByWave }
 
 pub data Grid { easts: List<F64>, norths: List<F64>, depths: List<F64> }
-pub data Study { model: Model, network: Network, grid: Grid }
+pub data Study { models: ByWave<Model>, network: Network, grid: Grid }
 
 // The shallowest come first, and at each depth they go row by row from the south-west corner.
 pub fn Grid.events(self) -> List<Point> {
@@ -48,6 +49,12 @@ fn read_velocity(word: Str) -> RockVelocity {
   fail mistake("expected a velocity from 0.001 to 100 km/s, with up to 6 decimals, but got {word}")
 }
 
+fn read_s_layer(p_layer: Layer, word: Str) -> Layer {
+  velocity = read_velocity(word)
+  if velocity >= p_layer.velocity { fail mistake("a layer's S has to be slower than its P") }
+  Layer { ..p_layer, velocity }
+}
+
 fn read_range(word: Str) -> F64 {
   if word.to_float() is some(km) and km > 0.0 and km.is_finite() { return km }
   fail mistake("expected a range above 0 km, but got {word}")
@@ -69,9 +76,12 @@ fn read_axis(words: [Str], read: fn(Str) -> F64 fails Mistake) -> List<F64> {
 // What the lines so far have said.
 type Draft {
   layers: List<Layer> = [],
+  s_layers: List<Layer> = [],
   stations: Map<Text, Station> = Map(),
   floor: RockVelocity? = none,
+  s_floor: RockVelocity? = none,
   range: F64? = none,
+  s_range: F64? = none,
   easts: List<F64>? = none,
   norths: List<F64>? = none,
   depths: List<F64>? = none,
@@ -85,14 +95,26 @@ fn set_once<T>(edit setting: T?, name: Str, take value: T) {
 fn Draft.add_line(edit self, words: [Str]) {
   match words {
     [] => {}
-    ["layer", top, velocity] =>
-      @layers.push(Layer { top: read_depth(top), velocity: read_velocity(velocity) })
-    ["floor", velocity] => set_once(edit @floor, "floor", read_velocity(velocity))
-    ["station", name, east, north] => {
+    ["layer", top, p] | ["layer", top, p, _] => {
+      layer = Layer { top: read_depth(top), velocity: read_velocity(p) }
+      @layers.push(layer)
+      if words.get(3) is some(s) { @s_layers.push(read_s_layer(layer, s)) }
+    }
+    ["floor", p] | ["floor", p, _] => {
+      set_once(edit @floor, "floor", read_velocity(p))
+      if words.get(2) is some(s) { @s_floor = read_velocity(s) }
+    }
+    ["station", name, east, north] | ["station", name, east, north, "p-only"] => {
       if @stations.has(name) { fail mistake("there's already a station named {name}") }
-      @stations[name] = Station { name, east: read_coordinate(east), north: read_coordinate(north) }
+      @stations[name] = Station {
+        name,
+        east: read_coordinate(east),
+        north: read_coordinate(north),
+        is_p_only: words.get(4) is not none,
+      }
     }
     ["range", km] => set_once(edit @range, "range", read_range(km))
+    ["s-range", km] => set_once(edit @s_range, "s-range", read_range(km))
     ["grid", "east", ..] =>
       set_once(edit @easts, "grid east", read_axis(words[2..], word => read_coordinate(word)))
     ["grid", "north", ..] =>
@@ -104,15 +126,29 @@ fn Draft.add_line(edit self, words: [Str]) {
 }
 
 table usage_of(keyword: Str) -> Str {
-  "layer"   => "`layer TOP VELOCITY`"
-  "floor"   => "`floor VELOCITY`"
-  "station" => "`station NAME EAST NORTH`"
+  "layer"   => "`layer TOP P` or `layer TOP P S`"
+  "floor"   => "`floor P` or `floor P S`"
+  "station" => "`station NAME EAST NORTH`, and then `p-only` or nothing"
   "range"   => "`range DISTANCE`"
+  "s-range" => "`s-range DISTANCE`"
   "grid"    => "`grid east`, `grid north` or `grid depth`"
-  else      => "layer, floor, station, range or grid"
+  else      => "layer, floor, station, range, s-range or grid"
 }
 
 fn missing(name: Str) -> Mistake { mistake("there's no `{name}` line") }
+
+fn Draft.s_model(self) -> Model? {
+  if @s_floor is none and @s_layers.is_empty() {
+    if @s_range is not none { fail mistake("`s-range` needs a study with S velocities") }
+    return none
+  }
+
+  if @s_floor is some(floor) and @s_layers.size == @layers.size {
+    return Model(@s_layers, floor) catch e { fail mistake("for S, {e.message}") }
+  }
+
+  fail mistake("either the floor and every layer have an S velocity, or none has")
+}
 
 fn Draft.finish(self) -> Study {
   floor = @floor else fail missing("floor")
@@ -121,8 +157,8 @@ fn Draft.finish(self) -> Study {
   norths = @norths else fail missing("grid north")
   depths = @depths else fail missing("grid depth")
   Study {
-    model: plain,
-    network: Network { stations: @stations.values(), range: @range },
+    models: ByWave { p: plain, s: @s_model() },
+    network: Network { stations: @stations.values(), range: @range, s_range: @s_range },
     grid: Grid { easts, norths, depths },
   }
 }

@@ -14,11 +14,36 @@ const lines = [
 
 test "a study is read, whatever its line endings" {
   study = parse(each("", "\u{feff}") + lines.join(each("\n", "\r\n")))
-  expect study.model.floor == 4
-  expect study.model.layers == [Layer { top: 0.0, velocity: 5.5 }, Layer { top: 20.0, velocity: 7 }]
+  expect study.models.p.floor == 4
+  expect study.models.p.layers
+    == [Layer { top: 0.0, velocity: 5.5 }, Layer { top: 20.0, velocity: 7 }]
   expect study.network.stations == [Station { name: "ABC", east: -1.5, north: 2.0 }]
   expect study.network.range == 80.0
+  expect study.models.s is none and study.network.s_range is none
   expect study.grid == Grid { easts: [-10.0, 0.0, 10.0], norths: [4.0], depths: [0.0, 5.0] }
+}
+
+const s_lines = [
+  "floor 4 2",
+  "layer 0 5.5 3",
+  "layer 20 7 2",
+  "station ABC -1.5 2 p-only",
+  "station p-only 0 0",
+  "s-range 30",
+  "grid east 0",
+  "grid north 4",
+  "grid depth 5",
+  "",
+]
+
+test "a study with S is read" {
+  study = parse(s_lines.join("\n"))
+  (p, s) = (study.models.p, study.models.of(:s))
+  expect p.floor == 4 and s.floor == 2
+  expect p.layers == [Layer { top: 0.0, velocity: 5.5 }, Layer { top: 20.0, velocity: 7 }]
+  expect s.layers == [Layer { top: 0.0, velocity: 3 }, Layer { top: 20.0, velocity: 2 }]
+  expect study.network.stations.map(station => station.is_p_only) == [true, false]
+  expect study.network.s_range == 30.0 and study.network.range is none
 }
 
 test "stations keep the file's order, which settles ties between picks" {
@@ -34,7 +59,7 @@ test "a grid's events go by depth, then north, then east" {
 
 test "a grid that ends on a boundary ends in the layer below it" {
   study = parse("floor 4\nlayer 0 4\nlayer 3 6\ngrid east 0\ngrid north 0\ngrid depth 0.2 3 4")
-  expect study.model.layer_at(study.grid.depths[3]) == 1
+  expect study.models.p.layer_at(study.grid.depths[3]) == 1
 }
 
 fn km(metres: Int) -> Text { (F64(metres) / 1000.0).to_fixed(3) }
@@ -66,8 +91,8 @@ test "the range takes in its edge, and not a metre more" (east: i16, north: i16,
 }
 
 // What's wrong with the study once one of its lines is replaced.
-fn complaint(line_number: Int, line: Str) -> Text {
-  var changed = copy lines
+fn complaint(line_number: Int, line: Str, original: [Str] = lines) -> Text {
+  var changed = copy original
   changed[line_number - 1] = line
   _ = parse(changed.join("\n")) catch e {
     return if e.line is some(number) { "{number}: {e.message}" } else { e.message }
@@ -76,8 +101,11 @@ fn complaint(line_number: Int, line: Str) -> Text {
   "nothing"
 }
 
-expect complaint(4, "quake 1 2") == "4: expected layer, floor, station, range or grid"
-expect complaint(4, "station A 1") == "4: expected `station NAME EAST NORTH`"
+expect complaint(4, "quake 1 2") == "4: expected layer, floor, station, range, s-range or grid"
+
+expect complaint(4, "station A 1")
+  == "4: expected `station NAME EAST NORTH`, and then `p-only` or nothing"
+
 expect complaint(4, "station ABC 0 0") == "5: there's already a station named ABC"
 expect complaint(4, "floor 3") == "4: there's already a `floor` line"
 expect complaint(4, "layer 10 3") == "each layer has to start below the one before it"
@@ -100,8 +128,36 @@ expect complaint(8, "") == "there's no `grid north` line"
 expect complaint(9, "") == "there's no `grid depth` line"
 expect complaint(6, "") == "nothing"
 
+fn s_complaint(line_number: Int, line: Str) -> Text { complaint(line_number, line, s_lines) }
+
+const all_or_none = "either the floor and every layer have an S velocity, or none has"
+
+expect complaint(1, "floor 4 2") == all_or_none
+expect complaint(2, "layer 0 5.5 3") == all_or_none
+expect s_complaint(1, "floor 4") == all_or_none
+expect s_complaint(3, "layer 20 7") == all_or_none
+
+expect s_complaint(3, "layer 20 7 {each("7", "7.5")}")
+  == "3: a layer's S has to be slower than its P"
+
+expect s_complaint(3, "layer 20 7 6.999999") == "nothing"
+expect s_complaint(3, "layer 20 7 1.999999") == "for S, a layer is slower than the floor"
+expect s_complaint(3, "layer 20 7 3 1") == "3: expected `layer TOP P` or `layer TOP P S`"
+
+expect s_complaint(3, "layer 20 7 {each("0", "2.0000001", "x")}")
+  .starts_with("3: expected a velocity")
+
+expect s_complaint(1, "floor 4 {each("0.0009", "101")}").starts_with("1: expected a velocity")
+expect s_complaint(1, "floor 1 2") == "nothing"
+expect s_complaint(6, "s-range 0") == "6: expected a range above 0 km, but got 0"
+expect s_complaint(6, "s-range") == "6: expected `s-range DISTANCE`"
+expect s_complaint(10, "s-range 30") == "10: there's already a `s-range` line"
+expect s_complaint(4, "station A 0 0 s-only").starts_with("4: expected `station NAME EAST NORTH`")
+expect complaint(4, "s-range 30") == "`s-range` needs a study with S velocities"
+expect complaint(4, "station A 0 0 p-only") == "nothing"
+
 test "a damaged study is read or refused, and never panics" (position: u16, new_byte: u8?) {
-  var bytes = copy lines.join("\n").bytes
+  var bytes = copy each(lines.join("\n"), s_lines.join("\n")).bytes
   index = Int(position) % bytes.size
   if new_byte is some(byte) { bytes[index] = byte } else { bytes.truncate(index) }
   study = parse(bytes.utf8_lossy()) catch e {
