@@ -5,10 +5,11 @@ import system
 import ./crust { Crust, LumpSize, Lumps, Strength }
 import ./experiment
 import ./map
+import ./model { Model }
 import ./plot { Exaggeration }
 import ./study { Study }
 import ./tables
-import ./waves { p_only }
+import ./waves { ByWave }
 
 // Maps how far hidden lumps in the crust pull earthquake locations off, and prints the errors.
 data Options {
@@ -19,10 +20,15 @@ data Options {
   lump_size: LumpSize = 40.0,      // roughly the distance from one fast lump to the next
   exaggerate: Exaggeration = 1.0,  // draw arrows this many times their real length
   picks: cli.File?,                // save the arrival times as CSV
+  s_strength: Strength?,           // the same as --strength, for S, and equal to it by default
+  p_only: Bool,                    // leave out everything about S
 }
 
 Options is cli.Cli {
-  study as "STUDY", strength as "--strength PERCENT", lump_size as "--lump-size KM"
+  study as "STUDY",
+  strength as "--strength PERCENT",
+  lump_size as "--lump-size KM",
+  s_strength as "--s-strength PERCENT"
 }
 
 // Each holds the message for the user.
@@ -61,6 +67,19 @@ fn write(path: Path?, contents: [u8]) {
   io.save_or_print(path, add => add(contents)) catch e { fail Failure.write_failed(e.unquoted()) }
 }
 
+fn crusts_for(models: ByWave<Model>, options: Options) -> ByWave<Crust> {
+  if options.s_strength is not none and not models.has_s() {
+    fail Failure.bad_input("--s-strength needs a study with S velocities")
+  }
+
+  lumps = Lumps { strength: options.strength, size: options.lump_size, seed: options.seed }
+  s_lumps = Lumps { ..lumps, strength: options.s_strength else options.strength }
+  ByWave {
+    p: Crust { model: models.p, lumps },
+    s: if options.p_only { none } else { models.s.map(model => Crust { model, lumps: s_lumps }) },
+  }
+}
+
 fn run(options: Options) {
   // The bounds on a velocity are those of the strength that was asked for, and of the study's
   // model.
@@ -69,7 +88,30 @@ fn run(options: Options) {
       and any read_study(_) returned loaded { identical(crusts.p.model, loaded.models.p) }
   }
 
-  // It gets all of the study's stations, its range, and every event on its grid.
+  // So are those of S, which is in use if the study has it and there's no --p-only.
+  claim before experiment.run(crusts, _, _) {
+    any read_study(_) returned loaded {
+      if crusts.s is some(s) {
+        not options.p_only
+          and s.lumps.strength == (options.s_strength else options.strength)
+          and loaded.models.s is some(model)
+          and identical(s.model, model)
+      } else {
+        options.p_only or loaded.models.s is none
+      }
+    }
+  }
+
+  // Both waves meet the lumps that were asked for, whatever was said about S.
+  claim before experiment.run(crusts, _, _) {
+    crusts.p.lumps.seed == options.seed
+      and identical(crusts.p.lumps.size, options.lump_size)
+      and if crusts.s is some(s) {
+        s.lumps.seed == options.seed and identical(s.lumps.size, options.lump_size)
+      }
+  }
+
+  // It gets all of the study's stations, its ranges, and every event on its grid.
   claim before experiment.run(_, network, truths) {
     any read_study(_) returned loaded {
       identical(network, loaded.network) and identical(truths, loaded.grid.events()[..])
@@ -77,6 +119,7 @@ fn run(options: Options) {
   }
 
   given = read_study(options.study)
+  crusts = crusts_for(given.models, options)
   refuse_same_file(options.map, options.study)
   refuse_table_file(options.map)
   if options.picks is some(file) {
@@ -85,17 +128,15 @@ fn run(options: Options) {
     refuse_table_file(file)
   }
 
-  lumps = Lumps { strength: options.strength, size: options.lump_size, seed: options.seed }
-  crust = Crust { model: given.models.p, lumps }
-  events = experiment.run(p_only(crust), given.network, given.grid.events())
+  events = experiment.run(crusts, given.network, given.grid.events())
 
-  write(options.map.path(), map.draw(given, crust, events, options.exaggerate).ppm())
+  write(options.map.path(), map.draw(given, crusts.p, events, options.exaggerate).ppm())
   if options.picks is some(file) {
     refuse_same_file(file, options.map)  // The first test passes if neither exists yet.
-    write(file.path(), tables.picks(given.network.stations, events))
+    write(file.path(), tables.picks(given.network.stations, events, crusts.has_s()))
   }
 
-  write(none, tables.errors(events))
+  write(none, tables.errors(events, crusts.has_s()))
   io.print_error(tables.summary(events))
 }
 

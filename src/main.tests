@@ -2,6 +2,7 @@
 import server/scenarios {
   CommandResult, read_file, read_file_bytes, run_command, start_command, write_file,
 }
+import ./waves
 
 // The first event is 12 km under A, and the second is out of range of all but B.
 const small_study = """
@@ -133,8 +134,8 @@ test "the options are used as given, and have the defaults that README.md says" 
     )
     given = study.parse(small_study)
     crust = Crust { model: given.models.p, lumps }
-    events = experiment.run(p_only(crust), given.network, given.grid.events())
-    expect run_mapping("study {options}").stdout == tables.errors(events)
+    events = experiment.run(waves.p_only(crust), given.network, given.grid.events())
+    expect run_mapping("study {options}").stdout == tables.errors(events, has_s: false)
     expect read_file_bytes("map.ppm") == map.draw(given, crust, events, exaggeration).ppm()
   })
 }
@@ -241,5 +242,213 @@ test "a reader that goes away ends the tool with 141" with scenarios {
     process = start_command("study --strength 5 --map map.ppm")
     process.close_output()
     expect process.wait_for_exit(1m) == 141
+  })
+}
+
+// Each event's row and its picks, with no lumps, less the headings.
+fn rows_and_picks(text: Str, options: Str = "") -> (List<Text>, Text) {
+  write_file("s", text)
+  result = run_mapping("s --strength 0 --picks picks.csv {options}")
+  expect result.exit_code == 0
+  picks = read_file("picks.csv") else panic("the picks were saved")
+  (result.stdout.lines()[1..].map(row => Text(row)), picks.lines()[1..].join(" "))
+}
+
+const under_origin = "grid east 0\ngrid north 0\ngrid depth 12\n"
+
+test "three stations that pick both waves locate an event" with scenarios {
+  with_tool(() => {
+    stations = "station A 5 0\nstation B 0 -16\nstation C -21 28\n"
+    write_file("s", "floor 4 2\nlayer 0 5 2.5\n{stations}{under_origin}")
+    expect run_mapping("s --strength 0 --picks picks.csv").stdout.lines() == [
+      "event,east_km,north_km,depth_km,picks,s_picks,status,east_error_km,north_error_km,depth_error_km,epicentre_error_km,time_error_ms,rms_ms",
+      "1,0.000,0.000,12.000,6,3,relocated,0.000,0.000,0.000,0.000,0,0",
+    ]
+    expect read_file("picks.csv")
+      == "event,station,phase,arrival_ms\n1,A,P,2600\n1,B,P,4000\n1,A,S,5200\n1,C,P,7400\n1,B,S,8000\n1,C,S,14800\n"
+  })
+}
+
+test "one S pick among three stations is enough" with scenarios {
+  with_tool(() => {
+    stations = "station A 5 0\nstation B 0 -16 p-only\nstation C -21 28 p-only\n"
+    (rows, picks) = rows_and_picks("floor 4 2\nlayer 0 5 3.25\n{stations}{under_origin}")
+    expect rows == ["1,0.000,0.000,12.000,4,1,relocated,0.000,0.000,0.000,0.000,0,0"]
+    expect picks == "1,A,P,2600 1,A,S,4000 1,B,P,4000 1,C,P,7400"
+  })
+}
+
+const head_wave_study = """
+  floor 3.5 1.5
+  layer 0 4 1.8
+  layer 6 5 3
+  station A 30 0
+  station B 0 45
+  station C -36 -48
+  station D -36 15
+  station E 24 -45
+  s-range 45
+  grid east 0
+  grid north 0
+  grid depth 3
+  """
+
+test "S gives a depth that P's head waves can't" with scenarios {
+  with_tool(() => {
+    (rows, picks) = rows_and_picks(head_wave_study)
+    expect rows == ["1,0.000,0.000,3.000,8,3,relocated,0.000,0.000,0.000,0.000,0,0"]
+    expect picks
+      == "1,A,P,7350 1,D,P,9150 1,B,P,10350 1,E,P,11550 1,C,P,13350 1,A,S,14000 1,D,S,17000 1,B,S,19000"
+
+    (p_rows, p_picks) = rows_and_picks(head_wave_study, "--p-only --s-strength 20")
+    expect p_rows == ["1,0.000,0.000,3.000,5,ambiguous location,,,,,,"]
+    expect p_picks == "1,A,7350 1,D,9150 1,B,10350 1,E,11550 1,C,13350"
+  })
+}
+
+test "two stations are too few, even with four picks" with scenarios {
+  with_tool(() => {
+    grid = "grid east 0 10 2\ngrid north 0\ngrid depth 0\n"
+    (rows, picks) =
+      rows_and_picks("floor 4 2\nlayer 0 5 2.5\nstation A 0 0\nstation B 30 0\n{grid}")
+    expect rows == [
+      "1,0.000,0.000,0.000,3,1,too few stations,,,,,,",
+      "2,10.000,0.000,0.000,4,2,too few stations,,,,,,",
+    ]
+    expect picks == "1,A,P,0 1,B,P,6000 1,B,S,12000 2,A,P,2000 2,A,S,4000 2,B,P,4000 2,B,S,8000"
+  })
+}
+
+test "three stations in a line are ambiguous, even with six picks" with scenarios {
+  with_tool(() => {
+    stations = "station A -9 0\nstation B 5 0\nstation C 16 0\n"
+    grid = "grid east 0\ngrid north 9.6\ngrid depth 7.2\n"
+    (rows, picks) = rows_and_picks("floor 4 2\nlayer 0 5 2.5\n{stations}{grid}")
+    expect rows == ["1,0.000,9.600,7.200,6,3,ambiguous location,,,,,,"]
+    expect picks == "1,B,P,2600 1,A,P,3000 1,C,P,4000 1,B,S,5200 1,A,S,6000 1,C,S,8000"
+  })
+}
+
+// An event's S picks in a half-space of 2.5 km/s, as `straight_picks` gives those of P.
+fn straight_s_picks(
+  stations: [(Km, Km)],
+  p_only: [Bool],
+  range: Int,
+  east: Int,
+  depth: Int,
+) -> List<(Int, Int)> {
+  var picks = List<(Int, Int)>()
+  for index, (x, y) in stations {
+    across_squared = (x - east).pow(2) + y * y
+    km = F64(across_squared + depth * depth).sqrt()
+    if p_only[index] or across_squared > range * range or km == 0.0 { continue }
+    picks.push(((400.0 * km).round().to_int() else panic("it's finite"), index))
+  }
+
+  picks
+}
+
+test "every event of a drawn study with S is listed with its own picks of both waves" (
+  stations: [(Km, Km); 4],
+  p_only: [Bool; 4],
+  range: Range,
+  s_range: Range,
+) with scenarios {
+  with_tool(() => {
+    var text = "floor 4 2\nlayer 0 5 2.5\nrange {range}\ns-range {s_range}\n"
+    text.add("grid east -20 20 3\ngrid north 0\ngrid depth 0 9 2\n")
+    for index, (east, north) in stations {
+      text.add("station S{index} {east} {north} {if p_only[index] { "p-only" } else { "" }}\n")
+    }
+
+    (rows, picks) = rows_and_picks(text)
+    expect rows.size == 6
+
+    var listing = List<Text>()
+    for index, row in rows {
+      (east, depth) = ([-20, 0, 20][index % 3], [0, 9][index / 3])
+      p = straight_picks(stations, range, east, 0, depth)
+      s = straight_s_picks(stations, p_only, min(range, s_range), east, depth)
+      for (ms, station) in (p + s).sorted() {
+        listing.push("{index + 1},S{station},{if p.has((ms, station)) { "P" } else { "S" }},{ms}")
+      }
+
+      expect row.starts_with("{index + 1},{east}.000,0.000,{depth}.000,{p.size + s.size},{s.size},")
+      expect row.contains("too few stations") == (p.size < 3 or p.size + s.size < 4)
+    }
+
+    expect picks == listing.join(" ")
+  })
+}
+
+// What a run prints, and the picks and the map that it saves.
+fn outputs_of(text: Str, options: Str) -> (CommandResult, Text, List<u8>) {
+  write_file("s", text)
+  result = run_mapping("s --picks picks.csv {options}")
+  expect result.exit_code == 0
+  picks = read_file("picks.csv") else panic("the picks were saved")
+  (result, picks, read_file_bytes("map.ppm") else panic("the map was saved"))
+}
+
+const small_s_study = small_study
+  .replace("floor 4\nlayer 0 5", "floor 4 1\nlayer 0 5 2.5\ns-range 20")
+  .replace("station C -9 0", "station C -9 0 p-only")
+
+test "--p-only gives all that the study would with no S, as do p-only stations alone"
+    with scenarios {
+  with_tool(() => {
+    plain = outputs_of(small_study, "--strength 5")
+    expect outputs_of(small_s_study, "--strength 5 --p-only") == plain
+    expect outputs_of(small_s_study, "--strength 5 --p-only --s-strength 30") == plain
+    expect outputs_of(small_study, "--strength 5 --p-only") == plain
+    expect outputs_of(small_study.replace("C -9 0", "C -9 0 p-only"), "--strength 5") == plain
+  })
+}
+
+// The time of one wave at each station, for the first event.
+fn times_of(picks: Str, phase: Str) -> Map<Text, Int> {
+  var times = Map<Text, Int>()
+  for row in picks.lines() {
+    if row.split(',').list() is ["1", station, wave, ms] and wave == phase {
+      times[station] = ms.to_int() else panic("a time is whole milliseconds")
+    }
+  }
+
+  times
+}
+
+test "S meets P's lumps at its own strength, which never changes a P pick" with scenarios {
+  with_tool(() => {
+    lumps = "--seed 4 --lump-size 25"
+    (_, same, _) = outputs_of(small_s_study, "--strength 8 {lumps}")
+    (_, weaker_p, _) = outputs_of(small_s_study, "--strength 2 --s-strength 8 {lumps}")
+    (_, plain_s, _) = outputs_of(small_s_study, "--strength 8 --s-strength 0 {lumps}")
+    expect times_of(plain_s, "S") == Map.of_pairs([("A", 4800), ("D", 5200), ("B", 8000)])
+    expect times_of(weaker_p, "S") == times_of(same, "S")
+    expect times_of(plain_s, "P") == times_of(same, "P")
+
+    // At the same strength, S is half as fast as P everywhere.
+    for station, ms in times_of(same, "S") {
+      expect ms != times_of(plain_s, "S").get(station)
+      expect times_of(same, "P").get(station) is some(p_ms) and (ms - 2 * p_ms).abs() <= 1
+    }
+  })
+}
+
+test "bad input about S is refused, even with --p-only" with scenarios {
+  with_tool(() => {
+    options = each("--strength 0", "--strength 0 --p-only")
+    write_file("s", head_wave_study)
+    write_file("fast", head_wave_study.replace("layer 6 5 3", "layer 6 5 5"))
+    expect run_mapping("fast {options}")
+      == refusal(2, "fast:3: a layer's S has to be slower than its P")
+    expect run_mapping("study {options} --s-strength 5")
+      == refusal(2, "--s-strength needs a study with S velocities")
+    for strength in ["-1", "100.01", "0.001"] {
+      result = run_mapping("s {options} --s-strength {strength}")
+      expect result.exit_code == 2 and result.stdout == ""
+    }
+
+    expect read_file_bytes("map.ppm") is none
   })
 }

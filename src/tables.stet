@@ -10,7 +10,7 @@ fn km(value: F64) -> Text { fixed(value, 3) }
 
 fn ms(seconds: F64) -> Text { fixed(1000.0 * seconds, 0) }
 
-const event_columns: List<Text> = ["event", "east_km", "north_km", "depth_km", "picks", "status"]
+const event_columns: List<Text> = ["event", "east_km", "north_km", "depth_km", "picks"]
 
 const error_columns: List<Text> = [
   "east_error_km",
@@ -20,6 +20,11 @@ const error_columns: List<Text> = [
   "time_error_ms",
   "rms_ms",
 ]
+
+// The cell of a column that's only there when S is in use.
+fn s_cell(has_s: Bool, cell: Str) -> List<Text> {
+  if has_s { [Text(cell)] } else { [] }
+}
 
 // The status, and then the errors, which are blank for an event that failed.
 fn outcome_cells(event: Event) -> List<Text> {
@@ -41,9 +46,9 @@ fn outcome_cells(event: Event) -> List<Text> {
   }
 }
 
-pub fn errors(events: [Event]) -> Text {
+pub fn errors(events: [Event], has_s: Bool) -> Text {
   var out = csv.Writer.for_programs(',', line_ending: :lf)
-  out.write_row(event_columns + error_columns)
+  out.write_row(event_columns + s_cell(has_s, "s_picks") + ["status"] + error_columns)
   for index, event in events {
     truth = event.truth
     cells: List<Text> = [
@@ -53,18 +58,19 @@ pub fn errors(events: [Event]) -> Text {
       km(truth.depth),
       "{event.picks.list.size}",
     ]
-    out.write_row(cells + outcome_cells(event))
+    out.write_row(cells + s_cell(has_s, "{event.picks.count(:s)}") + outcome_cells(event))
   }
 
   out.take_text()
 }
 
-pub fn picks(stations: [Station], events: [Event]) -> Text {
+pub fn picks(stations: [Station], events: [Event], has_s: Bool) -> Text {
   var out = csv.Writer.for_programs(',', line_ending: :lf)
-  out.write_row(["event", "station", "arrival_ms"])
+  out.write_row(["event", "station"] + s_cell(has_s, "phase") + ["arrival_ms"])
   for index, event in events {
     for pick in event.picks.list {
-      out.write_row(["{index + 1}", stations[pick.station].name, "{pick.ms}"])
+      cells: List<Text> = ["{index + 1}", stations[pick.station].name]
+      out.write_row(cells + s_cell(has_s, pick.wave.phase) + ["{pick.ms}"])
     }
   }
 

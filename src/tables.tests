@@ -17,7 +17,7 @@ fn events() -> List<Event> {
 }
 
 test "every event has a row, with its errors or its reason" {
-  expect errors(events()).lines() == [
+  expect errors(events(), has_s: false).lines() == [
     "event,east_km,north_km,depth_km,picks,status,east_error_km,north_error_km,depth_error_km,epicentre_error_km,time_error_ms,rms_ms",
     "1,10.000,-5.000,8.000,2,relocated,3.000,-4.000,-1.500,5.000,120,32",
     "2,0.000,0.000,8.000,0,too few stations,,,,,,",
@@ -26,7 +26,8 @@ test "every event has a row, with its errors or its reason" {
 }
 
 test "each failure has its own reason" {
-  rows = errors(Failure.all.map(failure => failed(at(0.0, 0.0, 8.0), failure))).lines()
+  rows =
+    errors(Failure.all.map(failure => failed(at(0.0, 0.0, 8.0), failure)), has_s: false).lines()
   expect rows[1..] == [
     "1,0.000,0.000,8.000,0,too few stations,,,,,,",
     "2,0.000,0.000,8.000,0,did not converge,,,,,,",
@@ -40,7 +41,8 @@ test "picks are listed by event and then by time" {
     Station { name: "A", east: 0.0, north: 0.0 },
     Station { name: "B,2", east: 1.0, north: 0.0 },
   ]
-  expect picks(stations, events()) == "event,station,arrival_ms\n1,\"B,2\",900\n1,A,2500\n"
+  expect picks(stations, events(), has_s: false)
+    == "event,station,arrival_ms\n1,\"B,2\",900\n1,A,2500\n"
 }
 
 expect summary(events())

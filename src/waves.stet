@@ -20,3 +20,5 @@ pub fn ByWave.of(self, wave: Wave) -> read T {
 pub fn ByWave.map<T, R>(self, f: fn(T) -> R) -> ByWave<R> {
   ByWave { p: f(@p), s: @s.map(s => f(s)) }
 }
+
+pub fn ByWave.has_s(self) -> Bool { @s is not none }
