@@ -130,7 +130,7 @@ fn run(options: Options) {
 
   events = experiment.run(crusts, given.network, given.grid.events())
 
-  write(options.map.path(), map.draw(given, crusts.p, events, options.exaggerate).ppm())
+  write(options.map.path(), map.draw(given, crusts, events, options.exaggerate).ppm())
   if options.picks is some(file) {
     refuse_same_file(file, options.map)  // The first test passes if neither exists yet.
     write(file.path(), tables.picks(given.network.stations, events, crusts.has_s()))

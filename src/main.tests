@@ -133,10 +133,10 @@ test "the options are used as given, and have the defaults that README.md says" 
       ),
     )
     given = study.parse(small_study)
-    crust = Crust { model: given.models.p, lumps }
-    events = experiment.run(waves.p_only(crust), given.network, given.grid.events())
+    crusts = waves.p_only(Crust { model: given.models.p, lumps })
+    events = experiment.run(crusts, given.network, given.grid.events())
     expect run_mapping("study {options}").stdout == tables.errors(events, has_s: false)
-    expect read_file_bytes("map.ppm") == map.draw(given, crust, events, exaggeration).ppm()
+    expect read_file_bytes("map.ppm") == map.draw(given, crusts, events, exaggeration).ppm()
   })
 }
 

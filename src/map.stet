@@ -7,6 +7,7 @@ import ./lettering
 import ./plot { Exaggeration, Scales, ink }
 import ./study { Study }
 import ./tables
+import ./waves { ByWave }
 
 // These are in pixels. A plot's cell has room for its title above, and its axes left and below.
 const heading_height = 104
@@ -105,10 +106,17 @@ fn draw_axes(edit picture: Canvas, scales: Scales, corner: Spot) {
   label(edit picture, "km north", corner + vec2(-54.0, -14.0))
 }
 
-fn draw_heading(edit picture: Canvas, crust: Crust, events: [Event]) {
-  lumps = crust.lumps
-  settings =
-    "strength {number(F64(lumps.strength))}%, lump size {number(lumps.size)} km, seed {lumps.seed}"
+fn strength_of(crust: Crust) -> Text { "{number(F64(crust.lumps.strength))}%" }
+
+fn draw_heading(edit picture: Canvas, crusts: ByWave<Crust>, events: [Event]) {
+  strengths = if crusts.s is some(s) {
+    "P strength {strength_of(crusts.p)}, S strength {strength_of(s)}"
+  } else {
+    "strength {strength_of(crusts.p)}"
+  }
+
+  lumps = crusts.p.lumps
+  settings = "{strengths}, lump size {number(lumps.size)} km, seed {lumps.seed}"
   label(edit picture, "Mislocation by hidden lumps", vec2(18.0, 30.0), height: 18.0)
   label(edit picture, settings, vec2(18.0, 62.0))
   label(edit picture, tables.summary(events), vec2(18.0, 82.0))
@@ -139,10 +147,15 @@ fn draw_bar(
   label(edit picture, marks.1, corner + size + vec2(3.0, 14.0), :right)
 }
 
-fn draw_key(edit picture: Canvas, scales: Scales, crust: Crust, top: Int) {
+fn draw_key(edit picture: Canvas, scales: Scales, crusts: ByWave<Crust>, top: Int) {
   row = vec2(F64(cell_left), F64(top) + 16.0)
-  plot.mark_station(edit picture, row + vec2(8.0, 1.0))
+  plot.mark_station(edit picture, row + vec2(8.0, 1.0), is_hollow: false)
   label(edit picture, "station", row + vec2(24.0, 0.0))
+  if crusts.has_s() {
+    plot.mark_station(edit picture, row + vec2(8.0, 18.0), is_hollow: true)
+    label(edit picture, "station that picks only P", row + vec2(24.0, 17.0))
+  }
+
   plot.mark_failure(edit picture, row + vec2(140.0, 0.0))
   label(edit picture, "not relocated", row + vec2(154.0, 0.0))
   plot.mark_mislocation(
@@ -170,34 +183,39 @@ fn draw_key(edit picture: Canvas, scales: Scales, crust: Crust, top: Int) {
     share => plot.depth_colour(share),
   )
 
-  percent = number(F64(crust.lumps.strength))
-  lump_marks = ("{percent}% slow", "{percent}% fast")
+  percent = strength_of(crusts.p)
+  lump_marks = ("{percent} slow", "{percent} fast")
+  shaded = if crusts.has_s() { "P lumps" } else { "lumps" }
   draw_bar(
     edit picture,
     cell_left + bar_width + 80,
     top + 66,
-    "shading: lumps at the true depth",
+    "shading: {shaded} at the true depth",
     lump_marks,
     share => plot.lump_colour(share),
   )
 }
 
-pub fn draw(study: Study, crust: Crust, events: [Event], exaggeration: Exaggeration) -> Canvas
-    uses nothing {
+pub fn draw(
+  study: Study,
+  crusts: ByWave<Crust>,
+  events: [Event],
+  exaggeration: Exaggeration,
+) -> Canvas uses nothing {
   stations = study.network.stations
   layout = Layout(study.grid.depths.size)
   scales = Scales(stations, events, layout.side, exaggeration)
   var picture = Canvas(layout.columns * layout.cell_width(), layout.key_top() + key_height, paper)
-  draw_heading(edit picture, crust, events)
+  draw_heading(edit picture, crusts, events)
   for index, depth in study.grid.depths {
     (left, top) = layout.corner(index)
     corner = vec2(F64(left), F64(top))
-    picture.paste(plot.draw(scales, crust, stations, events, depth), left, top)
+    picture.paste(plot.draw(scales, crusts, stations, events, depth), left, top)
     draw_axes(edit picture, scales, corner)
     title = "true depth {number(depth)} km"
     label(edit picture, title, corner + vec2(F64(layout.side) / 2.0, -16.0), :centre, 12.0)
   }
 
-  draw_key(edit picture, scales, crust, layout.key_top())
+  draw_key(edit picture, scales, crusts, layout.key_top())
   picture
 }

@@ -1,4 +1,4 @@
-import ./samples { at, half_space, lumpy, network_of, relocated }
+import ./samples { at, half_space, layered, lumpy, network_of, relocated }
 import ./study { Grid }
 import ./waves { p_only }
 
@@ -25,7 +25,7 @@ test "each depth's events are in their own plot" {
   errors = [-2.0, -1.0, 1.0, 2.0]
   events =
     List.filled_by(4, i => relocated(at(0.0, 0.0, depths[i]), at(4.0, 0.0, depths[i] + errors[i])))
-  picture = draw(study, lumpy(half_space(), 0), events, 1.0)
+  picture = draw(study, p_only(lumpy(half_space(), 0)), events, 1.0)
   for i, (x, y) in [(392, 458), (1128, 458), (392, 1186), (1128, 1186)] {
     expect picture.colour_at(x + 50, y).red.is_near(plot.depth_colour(errors[i] / 2.0).red, 0.5)
   }
@@ -33,14 +33,14 @@ test "each depth's events are in their own plot" {
 
 // One plot, whose corner is at (72, 138) and whose side is 840. It shows from -6 to 106 km east and
 // from -86 to 26 km north, at 7.5 pixels to the kilometre. Its one event is 1.5 km too deep.
-fn lopsided_map() -> Canvas {
+fn lopsided_map(crusts: ByWave<Crust> = p_only(lumpy(half_space(), 0))) -> Canvas {
   study = Study {
-    models: p_only(half_space()),
+    models: crusts.map(crust => crust.model),
     network: network_of([(0.0, -80.0), (100.0, 20.0)]),
     grid: Grid { easts: [40.0], norths: [-20.0], depths: [7.0] },
   }
 
-  draw(study, lumpy(half_space(), 0), [relocated(at(40.0, -20.0, 7.0), at(60.0, -20.0, 8.5))], 1.0)
+  draw(study, crusts, [relocated(at(40.0, -20.0, 7.0), at(60.0, -20.0, 8.5))], 1.0)
 }
 
 // Whether every pixel that this label would fill is dark in the picture.
@@ -83,6 +83,31 @@ fn is_blank(picture: Canvas, x: Int, top: Int, bottom: Int) -> Bool {
   true
 }
 
+test "with S, the heading gives both strengths, and the key explains the triangles and the shading" {
+  picture = lopsided_map(ByWave { p: lumpy(half_space(), 4), s: lumpy(layered([(0.0, 3)]), 7.5) })
+  heading = "P strength 4%, S strength 7.5%, lump size 30 km, seed 1"
+  expect has_label(picture, heading, vec2(18.0, 62.0), :left)
+  expect has_label(picture, "station that picks only P", vec2(96.0, 1065.0), :left)
+  expect picture.colour_at(80, 1066) == paper and picture.colour_at(80, 1070).red < 128.0
+  expect has_label(picture, "shading: P lumps at the true depth", vec2(532.0, 1084.0), :left)
+  expect has_label(picture, "4% slow", vec2(532.0, 1126.0), :left)
+}
+
+test "with no S, the heading and the key say nothing of it" {
+  picture = lopsided_map()
+  expect has_label(picture, "strength 0%, lump size 30 km, seed 1", vec2(18.0, 62.0), :left)
+  expect has_label(picture, "shading: lumps at the true depth", vec2(532.0, 1084.0), :left)
+  for x in 0..picture.width { expect is_blank(picture, x, 1058, 1075) }
+}
+
+test "the longest heading fits the narrowest map" {
+  lumps = crust.Lumps { strength: 99.99, size: 39_999.999, seed: u64.max_value() }
+  longest = Crust { model: half_space(), lumps }
+  var picture = Canvas(Layout(1).cell_width(), heading_height, paper)
+  draw_heading(edit picture, ByWave { p: longest, s: longest }, [])
+  for x in picture.width - 18..picture.width { expect is_blank(picture, x, 0, picture.height) }
+}
+
 test "a small study far from the origin keeps the whole of its labels" {
   study = Study {
     models: p_only(half_space()),
@@ -91,7 +116,7 @@ test "a small study far from the origin keeps the whole of its labels" {
   }
 
   truth = at(0.5, -1200.0, 1.0)
-  picture = draw(study, lumpy(half_space(), 0), [relocated(truth, truth)], 1.0)
+  picture = draw(study, p_only(lumpy(half_space(), 0)), [relocated(truth, truth)], 1.0)
   expect is_blank(picture, 0, 0, picture.height)
 }
 

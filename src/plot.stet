@@ -6,6 +6,7 @@ import ./crust { Crust }
 import ./experiment { Event }
 import ./lettering
 import ./model { Point }
+import ./waves { ByWave }
 
 // How many times its real length an arrow is drawn.
 pub type Exaggeration = F64 where 0.0 < it <= 1e6
@@ -121,9 +122,9 @@ fn shade_lumps(edit picture: Canvas, scales: Scales, crust: Crust, depth: F64) {
   }
 }
 
-pub fn mark_station(edit picture: Canvas, spot: Spot) {
+pub fn mark_station(edit picture: Canvas, spot: Spot, is_hollow: Bool) {
   (top, left, right) = (spot + vec2(0.0, -8.0), spot + vec2(-7.0, 4.0), spot + vec2(7.0, 4.0))
-  picture.triangle(top, left, right, rgb(255.0, 215.0, 50.0))
+  if not is_hollow { picture.triangle(top, left, right, rgb(255.0, 215.0, 50.0)) }
   for (from, to) in [(top, left), (left, right), (right, top)] { picture.line(from, to, 1.3, ink) }
 }
 
@@ -150,16 +151,16 @@ fn draw_event(edit picture: Canvas, scales: Scales, event: Event) {
 // Draws those of the events whose true depth is `depth`.
 pub fn draw(
   scales: Scales,
-  crust: Crust,
+  crusts: ByWave<Crust>,
   stations: [Station],
   events: [Event],
   depth: F64,
 ) -> Canvas {
   var picture = Canvas(scales.side, scales.side, lump_colour(0.0))
-  shade_lumps(edit picture, scales, crust, depth)
+  shade_lumps(edit picture, scales, crusts.p, depth)
   for station in stations {
     spot = scales.spot(station.east, station.north)
-    mark_station(edit picture, spot)
+    mark_station(edit picture, spot, is_hollow: crusts.has_s() and station.is_p_only)
     start = spot + vec2(1.5 - lettering.width_of(station.name, 8.0) / 2.0, -12.0)
     lettering.write(edit picture, station.name, start, 8.0, ink)
   }

@@ -1,4 +1,5 @@
-import ./samples { at, continent, failed, half_space, lumpy, relocated }
+import ./samples { at, continent, continent_s, failed, half_space, lumpy, relocated }
+import ./waves { p_only }
 
 // One pixel is a kilometre, and the origin is at the top left corner of pixel (50, 50).
 const plain_scales = Scales {
@@ -15,7 +16,7 @@ const red = rgb(240.0, 30.0, 15.0)
 const blue = rgb(0.0, 105.0, 255.0)
 
 fn plot_of(events: [Event], scales: Scales = plain_scales) -> Canvas {
-  draw(scales, lumpy(half_space(), 0), [], events, 10.0)
+  draw(scales, p_only(lumpy(half_space(), 0)), [], events, 10.0)
 }
 
 test "an arrow runs from the true location to the computed one, and no farther" {
@@ -82,13 +83,27 @@ test "events at other depths are left out" {
   expect plot_of([relocated(at(0.0, 0.0, 9.0), at(20.0, 0.0, 10.0))]).ppm() == plot_of([]).ppm()
 }
 
-test "the shading is the lumps at the plot's depth" {
+test "the shading is P's lumps at the plot's depth" {
   crust = lumpy(continent(), 5)
-  picture = draw(plain_scales, crust, [], [], 20.0)
+  crusts = each(p_only(crust), ByWave { p: crust, s: lumpy(continent_s(), 0) })
+  picture = draw(plain_scales, crusts, [], [], 20.0)
   for (x, y) in [(5, 5), (30, 80), (70, 20), (95, 60)] {
     speed = F64(crust.velocity_at(2, at(F64(x) - 49.5, 49.5 - F64(y), 20.0)))
     expect picture.colour_at(x, y).red.is_near(lump_colour((speed - 6.6) / 0.33).red, 0.51)
   }
+}
+
+test "a p-only station is a hollow triangle, but only when S is in use" {
+  stations = [
+    Station { name: "A", east: -20.0, north: 0.0 },
+    Station { name: "B", east: 20.0, north: 0.0, is_p_only: true },
+  ]
+  (p, yellow) = (lumpy(continent(), 0), rgb(255.0, 215.0, 50.0))
+  crusts = each(p_only(p), ByWave { p, s: lumpy(continent_s(), 0) })
+  picture = draw(plain_scales, crusts, stations, [], 10.0)
+  expect picture.colour_at(30, 50) == yellow
+  expect picture.colour_at(70, 50) == if crusts.has_s() { blank } else { yellow }
+  expect picture.colour_at(70, 54).red < 128.0
 }
 
 test "the view holds stations, events and nearby tips, but not a runaway's" {
