@@ -78,9 +78,10 @@ fn Search.try_start(edit self, start: Hypocentre) {
   _ = @descend_from(held, :free)
 }
 
-// With few picks to spare, far-apart places can fit equally well, and each start is cheap.
-fn spiral_starts(picks: Size) -> Int {
-  if picks <= least_picks + 1 { 128 } else { 32 }
+// With few stations, far-apart places can fit equally well, and each start is cheap. S picks don't
+// count, since they often come along the same rays as P, and then only add the origin time.
+fn spiral_starts(stations: Size) -> Int {
+  if stations <= least_picks + 1 { 128 } else { 32 }
 }
 
 const golden_angle = 137.5.to_radians()
@@ -90,7 +91,7 @@ const golden_angle = 137.5.to_radians()
 fn Search.try_spiral(edit self) {
   first = @readings[0]
   aperture = @farthest_station().distance_across(first.station)
-  starts = spiral_starts(@readings.size)
+  starts = spiral_starts(@readings.count(reading => reading.wave is :p))
   for i in 0..starts {
     radius = 2.0 * max(aperture, distinct_km) * (F64(i + 1) / F64(starts)).powi(2)
     angle = F64(i) * golden_angle

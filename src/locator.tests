@@ -1,8 +1,8 @@
 import ./arrivals { Network, Pick }
 import ./crust { Crust, Lumps, Strength }
 import ./samples {
-  at, continent, continent_s, drawn_s_trial, drawn_trial, half_space, layered, lumpy, network_of,
-  regional, rms_at,
+  Trial, at, continent, continent_s, drawn_s_trial, drawn_trial, half_space, layered, lumpy,
+  network_of, regional, rms_at,
 }
 import ./waves { p_only }
 
@@ -38,23 +38,30 @@ test "with no lumps, no event is put in the wrong place" (east: i8, north: i8, d
 }
 
 // A drawn study that's stretched along each axis, with times that aren't rounded.
-fn exact_study(seed: Int, stretch: Point) -> (Model, List<Reading>, Point) {
-  trial = drawn_trial(seed, 0)
-  model =
-    layered(trial.crusts.p.model.layers.map(layer => (layer.top * stretch.depth, layer.velocity)))
+fn exact_study(trial: Trial, stretch: Point) -> (ByWave<Model>, List<Reading>, Point) {
+  models = trial.models().map(plain => {
+    layered(
+      plain.layers.map(layer => (layer.top * stretch.depth, layer.velocity)),
+      plain.floor,
+    ) catch e {
+      panic("{e.message}")
+    }
+  })
+
   truth = at(
     trial.truth.east * stretch.east,
     trial.truth.north * stretch.east,
     trial.truth.depth * stretch.depth,
   )
 
-  readings = trial.network.stations.map(station => {
+  readings = arrivals.record(trial.crusts, trial.network, trial.truth).list.map(pick => {
+    station = trial.network.stations[pick.station]
     place = at(station.east * stretch.east, station.north * stretch.north, 0.0)
-    seconds = rays.first_ray(model, truth.depth, truth.distance_across(place)).seconds
-    Reading { station: place, wave: :p, seconds }
+    ray = rays.first_ray(models.of(pick.wave), truth.depth, truth.distance_across(place))
+    Reading { station: place, wave: pick.wave, seconds: ray.seconds }
   })
 
-  (model, readings.sorted_by(reading => reading.seconds), truth)
+  (models, readings.sorted_by(reading => reading.seconds), truth)
 }
 
 // Any error that's left is the tool's own. The counts show that it doesn't just refuse every event.
@@ -66,10 +73,12 @@ test "with no lumps and no rounding, an event comes back to within 100 m or is r
     (at(0.02, 0.02, 0.02), 40),  // a mine
     (at(0.02, 0.0, 0.02), 0),    // a short line of stations
   )
+  has_s = each(false, true)
   var relocated_count = 0
   for seed in 0..60 {
-    (model, readings, truth) = exact_study(seed, stretch)
-    if best_outcome(p_only(model), readings) is :located(found, _) {
+    trial = if has_s { drawn_s_trial(seed, 0, 0) } else { drawn_trial(seed, 0) }
+    (models, readings, truth) = exact_study(trial, stretch)
+    if best_outcome(models, readings) is :located(found, _) {
       expect found.point.distance_to(truth) < 0.1
       relocated_count += 1
     }
@@ -108,6 +117,12 @@ test "few picks get a wider search" {
   network = network_of([(7.4, -2.8), (6.3, -3.4), (-5.5, 6.8), (-2.0, 9.4), (-5.6, -2.4)])
   event = at(-13.2, -2.85, 10.0)
   expect is_near(relocate(model, network, event), event, 1.0)
+}
+
+// With only 32 starts, this was put 7 km from where it was.
+test "three stations get the wider search, though they make six picks" {
+  (models, readings, truth) = exact_study(drawn_s_trial(439, 0, 0), at(1.0, 1.0, 1.0))
+  expect readings.size == 6 and is_near(best_outcome(models, readings), truth, 0.1)
 }
 
 // A search with no scan of the distance put these 32 km and 3 km from where they were.
