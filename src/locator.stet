@@ -169,8 +169,14 @@ fn Search.probe_mirrors(edit self) {
 // them.
 fn Search.contenders(self, best: Fit) -> List<Point> {
   margin = F64(@readings.size) * pick_rounding * pick_rounding
+
+  // The first fit at a place stands for all the others there. S can pin an event down to just two
+  // mirror images, which only look like twins if each is given by its best fit.
+  var fits = copy @fits
+  if @readings.any(reading => reading.wave is :s) { fits.sort_by(fit => fit.misfit) }
+
   var places = List<Point>()
-  for fit in @fits {
+  for fit in fits {
     place = fit.hypocentre.point
     if fit.misfit <= best.misfit + margin
         and places.all(other => other.distance_to(place) >= same_km) {

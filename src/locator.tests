@@ -336,3 +336,10 @@ test "S can't choose a side of a line of stations, or a bearing from one place" 
   )
   expect relocate_with_s(continent_waves(), network, at(0.0, 9.6, 7.2) * km) == :failed(:ambiguous)
 }
+
+// In each of these, the search came within a metre of the mirror image before it got right to it.
+test "a short line of stations that pick S doesn't choose a side" {
+  trial = drawn_s_trial(each(8902, 10_721, 14_965, 15_378, 17_359), 0, 0)
+  (models, readings, _) = exact_study(trial, at(0.02, 0.0, 0.02))
+  expect best_outcome(models, readings) == :failed(:ambiguous)
+}
