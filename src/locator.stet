@@ -39,6 +39,8 @@ pub const pick_rounding = 0.0005
 // descent can stall, so one descent isn't enough.
 type Search { models: read ByWave<Model>, readings: [Reading], fits: List<Fit> = [] }
 
+fn Search.has_s(self) -> Bool { @readings.any(reading => reading.wave is :s) }
+
 fn Search.best(self) -> Fit {
   @fits.min_by(fit => fit.misfit) else panic("a search begins with a descent")
 }
@@ -142,6 +144,15 @@ fn Search.probe_depth(edit self, reach: F64) {
   }
 }
 
+// With S at few stations, a second exact fit can lie just above or below the best one, in a valley
+// that the scan of the layers steps over.
+fn Search.try_nearby_depths(edit self) {
+  best = @best().hypocentre
+  for km in [-0.8, -0.4, -0.2, -0.1, 0.1, 0.2, 0.4, 0.8] {
+    @try_start(at_depth(best, max(best.point.depth + km, 0.0)))
+  }
+}
+
 // A line of stations can't tell a place from its mirror image, nor, within one layer, from any
 // other that's as far from the line. This tries the image, and the surface on each side, and starts
 // again if one of them leads to a better fit.
@@ -173,7 +184,7 @@ fn Search.contenders(self, best: Fit) -> List<Point> {
   // The first fit at a place stands for all the others there. S can pin an event down to just two
   // mirror images, which only look like twins if each is given by its best fit.
   var fits = copy @fits
-  if @readings.any(reading => reading.wave is :s) { fits.sort_by(fit => fit.misfit) }
+  if @has_s() { fits.sort_by(fit => fit.misfit) }
 
   var places = List<Point>()
   for fit in fits {
@@ -232,6 +243,7 @@ fn best_outcome(models: ByWave<Model>, readings: [Reading]) -> Outcome {
   search.try_depths()
   search.try_distances()
   for reach in [2.0, 0.3, 0.05, 1.001 * distinct_km] { search.probe_depth(reach) }
+  if search.has_s() { search.try_nearby_depths() }
   search.probe_mirrors()  // This comes last, so that it's the answer's image that's tried.
 
   best = search.best()

@@ -343,3 +343,11 @@ test "a short line of stations that pick S doesn't choose a side" {
   (models, readings, _) = exact_study(trial, at(0.02, 0.0, 0.02))
   expect best_outcome(models, readings) == :failed(:ambiguous)
 }
+
+// A search that didn't try nearby depths put these from 116 m to 785 m from where they were.
+test "in a mine, a second fit that's a little deeper or shallower isn't missed" {
+  trial = drawn_s_trial(each(7851, 8356, 54_306, 71_721), 0, 0)
+  (models, readings, truth) = exact_study(trial, at(0.02, 0.02, 0.02))
+  outcome = best_outcome(models, readings)
+  expect outcome is :failed(:ambiguous) or is_near(outcome, truth, 0.1)
+}
