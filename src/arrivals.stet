@@ -151,7 +151,24 @@ pub fn record(crusts: ByWave<Crust>, network: Network, event: Point) -> Picks {
 
   var picks = List<Pick>()
   for index, station in network.stations {
-    invariant every pick in picks { pick.station < index }
+    invariant picks.count(pick => pick.wave == :p)
+      == network.stations[..index].count(earlier => network.records(earlier, event))
+    invariant picks.count(pick => pick.wave == :s)
+      == network.stations[..index].count(earlier => picks_s(crusts, network, earlier, event))
+    invariant every pick in picks {
+      pick.station < index
+        and pick.ms
+          == travel_ms(crusts.of(pick.wave), event, network.stations[pick.station].point())
+    }
+
+    invariant every pick in picks {
+      if pick.wave is :s {
+        any first in picks {
+          first.wave is :p and first.station == pick.station and first.ms < pick.ms
+        }
+      }
+    }
+
     invariant every i in 0..picks.size, j in 0..i {
       picks[j].station < picks[i].station or picks[j].ms < picks[i].ms
     }
@@ -175,4 +192,37 @@ pub fn record(crusts: ByWave<Crust>, network: Network, event: Point) -> Picks {
   }
 
   Picks(picks)
+}
+
+// Nothing about S adds, removes or changes a P pick: not its crust, its range or which stations
+// pick it.
+pub proof fn s_leaves_p_alone(
+  crusts: ByWave<Crust>,
+  other_crusts: ByWave<Crust>,
+  network: Network,
+  other_network: Network,
+  event: Point,
+) {
+  require identical(crusts.p, other_crusts.p), identical(network.range, other_network.range)
+  require network.stations.size == other_network.stations.size
+  require every i, station in network.stations {
+    identical(station.point(), other_network.stations[i].point())
+  }
+
+  claim if record(crusts, network, event) returns these
+      and record(other_crusts, other_network, event) returns those {
+    every pick in these.list {
+      if pick.wave is :p { those.list.has(pick) }
+    }
+  }
+
+  if record(crusts, network, event) returns these
+      and record(other_crusts, other_network, event) returns those {
+    prove every pick in these.list {
+      if pick.wave is :p { those.list.has(pick) }
+    } by {
+      count_range(these.list, other => other.station == pick.station and other.wave is :p)
+      count_range(those.list, other => other.station == pick.station and other.wave is :p)
+    }
+  }
 }
