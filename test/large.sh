@@ -41,3 +41,27 @@ awk 'BEGIN {
 }' > gradient.study
 timeout 60 "$PROGRAM" gradient.study --strength 5 --map gradient.ppm > gradient.csv
 grep -q ',relocated,' gradient.csv
+
+# The same three with S. The slowest P leaves it no room, and so becomes 0.001001.
+with_s() {
+  awk -v share="$2" '
+    $1 == "floor" { $0 = $0 " 0.001" }
+    $1 == "layer" && $3 == 0.001 { print "layer", $2, "0.001001 0.001"; next }
+    $1 == "layer" { $0 = $0 " " sprintf("%.6f", $3 * share) }
+    { print }' "$1.study" > "$1-s.study"
+}
+
+with_s large 0.58
+"$PROGRAM" large-s.study --strength 5 --map large.ppm --picks picks.csv > large.csv
+test "$(wc -l < large.csv)" -eq 1126
+test "$(wc -l < picks.csv)" -eq 90001
+
+with_s limits 0.99999999
+"$PROGRAM" limits-s.study --strength 0 --s-strength 100 --lump-size 40000 --exaggerate 1000000 \
+  --seed 18446744073709551615 --map limits.ppm > limits.csv
+test "$(wc -l < limits.csv)" -eq 28
+if grep -E 'NaN|Infinity' large.csv limits.csv; then exit 1; fi
+
+with_s gradient 0.58
+timeout 120 "$PROGRAM" gradient-s.study --strength 5 --map gradient.ppm > gradient.csv
+grep -q ',12,6,relocated,' gradient.csv

@@ -27,3 +27,21 @@ grep -vE '^(station|range)' "$study" > sparse.study
 printf 'station %s\n' 'A -38 -31' 'B -43 -24' 'C 4 -45' 'D -44 31' >> sparse.study
 "$PROGRAM" sparse.study --strength 0 --map sparse.ppm > sparse.csv
 awk -F, '$6 == "relocated" { n++; if ($9 * $9 + $10 * $10 > 1) exit 1 } END { if (n < 60) exit 1 }' sparse.csv
+
+# With no lumps, S brings back every event of the second example, and P alone doesn't.
+shear="$(dirname "$0")/../examples/shear.study"
+"$PROGRAM" "$shear" --strength 0 --map s.ppm > s.csv
+awk -F, '$7 == "relocated" { n++; if ($10 * $10 + $11 * $11 > 0.01) exit 1 } END { if (n != 195) exit 1 }' s.csv
+"$PROGRAM" "$shear" --strength 0 --p-only --map p.ppm > p.csv
+test "$(grep -c 'ambiguous location' p.csv)" -eq 25
+
+# However strong S's lumps are, the picks are in order, each S follows its P, and P's are unchanged.
+"$PROGRAM" "$shear" --strength 5 --s-strength 100 --map s.ppm --picks s-picks.csv > s.csv
+awk -F, 'NR > 1 {
+  if ($4 !~ /^[0-9]+$/ || ($1 == event && $4 < ms)) exit 1
+  event = $1; ms = $4
+  if ($3 == "P") p[$1, $2] = ms; else if (!(($1, $2) in p) || p[$1, $2] >= ms) exit 1
+}' s-picks.csv
+grep -q ',S,' s-picks.csv
+"$PROGRAM" "$shear" --strength 5 --p-only --map p.ppm --picks p-picks.csv > p.csv
+grep -v ',S,' s-picks.csv | cut -d, -f1,2,4 | cmp - p-picks.csv
