@@ -1,6 +1,11 @@
 # Notes
 
 ## Open questions about the spec
+- **May the outputs for P alone change, to mend a rare wrong answer?** Under a line of stations about
+  a kilometre long, an event can be `relocated` when its mirror image fits just as well. That
+  happened to 36 of 5,000 drawn lines at 5%, and to 8 with no lumps, where it can break the 100 m of
+  rule 5. Events with an S pick have the mend, which is one condition in `Search.contenders`. P alone
+  doesn't, since a study without S has to give the same outputs as it always has.
 - **Is `--p-only --s-strength 5` bad input if the study has no S velocities?** `--p-only` ignores
   `--s-strength`, but `--s-strength` is bad input for such a study. Here it's refused: the study and
   the options are checked in full, and only then is S left out.
@@ -27,23 +32,13 @@
 ## Other rules
 - The ground is flat, the last layer has no bottom, and a depth on a boundary is in the layer below.
 - A layer may be slower than the one above it. One that's below its wave's floor is refused.
-- A layer's S velocity is less than its P velocity. The floor and every layer have one, or none has.
-- `s-range` and `--s-strength` are refused if the study has no S velocities. `p-only` stations aren't.
-- S meets the same lumps as P, scaled to `--s-strength`, which is `--strength` by default. It has its
-  own rays and head waves.
-- A station that picks P also picks S, unless it's `p-only`, it's beyond `s-range`, or its S pick
-  would be no later than its P pick in whole milliseconds.
-- An event needs four picks from three stations. P and S picks count equally, and share one origin time.
-- When S is in use, the table has `s_picks`, the picks have `phase`, and the map gives both strengths,
-  draws `p-only` stations hollow and says that its shading is P's.
 - The lumps don't bend rays.
 - The search isn't sure to find the best fit, and needn't be longer for P alone.
 - The limits for an ambiguous location are 1 km and 100 m, whatever the network's size.
 - A study's size isn't limited.
-- Velocities are from 0.001 to 100 km/s with up to six decimals, so one in m/s is refused. The
-  strength has up to two decimals.
-- Positions are within 20,000 km of the origin. Depths are from 0 to 6,371 km, read to the micrometre.
-- The grid's steps, and distances that are compared with the range, are rounded to the micrometre.
+- An event with no S picks is located just as it would be with `--p-only`.
+- Depths are read to the micrometre.
+- The grid's steps, and distances that are compared with a range, are rounded to the micrometre.
 - Station names are single words, and must differ. The map draws them in capitals, with a box for a
   character that it lacks.
 - A velocity that would fall below the floor is held at the floor.

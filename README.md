@@ -12,14 +12,34 @@ with an arrow from each true location to its computed one: blue if too shallow, 
 |-|-|
 | `--strength PERCENT` | The most that a velocity is perturbed, from 0 to 100. Required. |
 | `--map PATH` | Where to save the map, which has a plot for each true depth. Required. |
+| `--s-strength PERCENT` | The same for S, which meets the same lumps. Equal to `--strength` by default. |
+| `--p-only` | Gives what the study would with everything about S left out. Ignores `--s-strength`. |
 | `--seed N` | Chooses the lumps. 1 by default. |
 | `--lump-size KM` | Roughly the distance from one fast lump to the next. 40 by default. |
 | `--exaggerate TIMES` | Lengthens the arrows. By default they're to scale. |
-| `--picks PATH` | Also saves each event's arrival times, as CSV. |
+| `--picks PATH` | Also saves the arrival times as CSV: `event,station,arrival_ms`. |
 
 It exits with 2 for bad input and 3 if an output can't be written. A failed event is a result, and
 not an error. With ten stations and four layers, four cores do about 1,000 events a second. With 20
-layers it's about 120, and with 80 it's about 15.
+layers it's about 120, and with 80 it's about 15. Twice the picks take about twice as long.
+
+## With and without S
+examples/shear.study has 195 events at 6 km under twelve stations, eight of which pick S too.
+
+    $ tmp/main examples/shear.study --strength 5 --map both.ppm > both.csv
+    195 of 195 events relocated, median error 0.67 km across and 0.44 km in depth
+    $ tmp/main examples/shear.study --strength 5 --p-only --map p.ppm > p.csv
+    194 of 195 events relocated, median error 0.77 km across and 1.16 km in depth
+
+With `--strength 0`, P alone leaves 25 of them as `ambiguous location`, and S leaves none.
+
+S is in use if the study has S velocities and there's no `--p-only`. Then:
+- A station that picks P also picks S, unless it's `p-only`, it's beyond `s-range`, or its S pick
+  would be no later than its P pick in whole milliseconds.
+- The locator fits both waves with one origin time. Every pick counts equally, in `rms_ms` too.
+- The table's `picks` counts both waves, and `s_picks` follows it.
+- The saved picks are `event,station,phase,arrival_ms`, with P and S in one order of time.
+- The map's heading gives both strengths, and `p-only` stations are hollow. The shading is P's.
 
 ## The study file
 Lengths are in km, velocities are in km/s, and stations are on the surface.
@@ -37,56 +57,85 @@ Lengths are in km, velocities are in km/s, and stations are on the surface.
     grid north -40 40 9
     grid depth 10         # or just one value
 
+For S, give the floor and every layer a second velocity. A layer's S has to be less than its P.
+
+    floor 4.3 2.3               # P and S
+    layer 0 4.5 2.5             # top, P and S
+    station CAP 7 53 p-only     # never picks S. Any study may have these
+    s-range 60                  # optional: as `range`, which still applies, but for S picks
+
+`s-range` and `--s-strength` are bad input if the study has no S velocities.
+
+| Limit | |
+|-|-|
+| Velocities, P or S | From 0.001 to 100 km/s, with up to six decimals. A layer below its wave's floor is refused. |
+| Strengths | From 0 to 100%, with up to two decimals. |
+| Positions and depths | Up to 20,000 km each way from the origin, and from 0 to 6,371 km down. |
+| `range`, `s-range` | Above 0 km. An epicentre on the edge is in range. |
+| The study's size | Unlimited. A grid that's too large for memory ends the program with exit code 102. |
+
 ## The table
 Each event has a row. An error is the computed value minus the true one, so a positive depth error
 means too deep. `rms_ms` is how badly the computed location fits the picks. `status` is one of:
 
 - `relocated`.
-- `too few stations`: fewer than four were in range.
+- `too few stations`: there were fewer than four picks, or they came from fewer than three stations.
 - `ambiguous location`: another place, a kilometre or more away, fits the picks as well as the best
   one, but for their rounding. Or else two places that fit so well are 100 m or more apart and give
   the same times. That happens if the stations are in a line. It also happens inside a good network,
   if the best fit is so shallow that every pick is the same head wave, and depth trades with origin
-  time.
+  time. The 1 km and 100 m are fixed, and suit a regional network. In a mine, an error that's under
+  them can still come from the stations' layout, and not from the lumps.
 - `did not converge`: the best fit was still moving, usually away from the network.
 - `missed the best fit`: the true location fits the picks better than the locator's answer, by more
   than their rounding. That error would be the search's and not the lumps', so it isn't shown.
 
 ## The method, and its limits
-A pick is the first arrival among the direct ray and the head waves. Each is timed through the
-lumps along its path in the plain model. Rays aren't bent by the lumps, which is right to first
-order in the strength, so treat results for strong or small lumps as a sketch. On a 50 km path at
-8%, bending would change the lumps' delay by about a tenth with 40 km lumps, and by nearly half with
-15 km ones.
+A pick is the first arrival among its wave's direct ray and head waves, which that wave's velocities
+decide. Each is timed through the lumps along its path in the plain model. Rays aren't bent by the
+lumps, which is right to first order in the strength, so treat results for strong or small lumps as
+a sketch. On a 50 km path at 8%, bending would change the lumps' delay by about a tenth with 40 km
+lumps, and by nearly half with 15 km ones.
 
 The locator is Geiger's method, from many starting points, and isn't told where the event was. It
 can still miss the best fit, or a rival to it. So each answer is then checked against the true
-location, and is reported as a failure if that fits better, or is a rival. That caught 5 events in
-100,000 random studies of 4 to 12 stations. With lumps, a third place can still fit better than
-both, or be a rival. A much longer search found one for 26 of 19,136 relocated events.
+location, and is reported as a failure if that fits better, or is a rival. The true location never
+supplies an answer. With P alone, that check caught 5 events in 100,000 random studies of 4 to 12
+stations. With lumps, a third place can still fit better than both, or be a rival. A much longer
+search found one for 26 of 19,136 relocated events with P alone. With S, a separate trial found one
+for 2 of 19,795.
+
+The search can also miss a rival that's under a kilometre away, which that check lets by. In
+networks about a kilometre wide, with no lumps and no rounding, it put 2 events in 100,000 more than
+100 m off with S, and 5 in 30,000 with P alone. With P alone, a short line of stations also
+occasionally chooses a side, as NOTES.md says.
 
 ## What's proved, and what's tested
 Proved, for every input:
-- Every perturbed velocity is within the strength of its layer's velocity, and is never below the
-  floor. With a strength of 0, it's the layer's velocity. The experiment runs with the strength that
-  was asked for, and the model, stations and grid that were read. That a ray asks for the right
-  layer is only tested.
-- Each station in range makes exactly one pick of an event, and no other station makes any. The pick
-  is the travel time from that event to that station, in whole milliseconds. Picks are in order of
-  time, and ties are in the stations' order. Which stations are in range, and working out a travel
-  time, are only tested.
+- Every perturbed velocity, P or S, is within its wave's strength of its layer's velocity, and is
+  never below that wave's floor. With a strength of 0, it's the layer's velocity. The experiment runs
+  with the strengths that were asked for, one seed and lump size for both waves, and the models,
+  stations and grid that were read. It uses S exactly when the study has it and there's no
+  `--p-only`. That a ray asks for the right layer is only tested.
+- Each station in range makes exactly one P pick of an event. It makes one S pick too, exactly if S
+  is in use, it listens for S, and S is later than P. There are no other picks. Each is its wave's
+  travel time from that event to that station, in whole milliseconds. Picks are in order of time,
+  and ties are in the stations' order. Which stations are in range, which listen for S (`p-only` and
+  `s-range`), and working out a travel time, are only tested.
+- Every S pick comes after a P pick at the same station.
+- Nothing about S adds, removes or changes a P pick: not its velocities, strength, range or stations.
 - Every place on the grid is an event, and each event gets exactly one result, in order, with its own
   picks. The result is a location or a reason. The reason is `too few stations` exactly when fewer
-  than four are in range.
-- A location is what the locator makes of that event's picks, the stations and the plain model. The
+  than three are in range, or they make fewer than four picks.
+- A location is what the locator makes of that event's picks, the stations and the plain models. The
   true location never supplies one.
 
 Checked on every event as the program runs, with a proof that no location skips the check:
 - A location fits its picks as well as the true one does, but for their rounding: its mean square
   residual is at most (0.5 ms)² more.
 - If the true location fits the picks with an rms of 0.5 ms or less, the location is within a
-  kilometre of it. That it always fits so well with no lumps is only tested, as is working out each
-  rms and distance.
+  kilometre of it. That it always fits so well with both strengths 0 is only tested, as is working
+  out each rms and distance.
 
 The proofs take it as given that a run finishes. It checks as it runs that the noise is from -1 to 1.
 They stop at the list of results, and don't cover the files that are made from it.
@@ -95,10 +144,13 @@ Only tested:
 - Reading the study and the other options, and that the lumps are smooth and as strong as asked.
 - The travel times, against a search for the quickest path and the formula for a smooth gradient.
 - That events are relocated at all, and that nothing else fits better: against a grid search, and on
-  drawn models and networks, with and without lumps. When the other three reasons are given.
-- That with no lumps and no rounding, a relocated event is within 100 m of where it was.
+  drawn models and networks, with and without lumps and S. When the other three reasons are given.
+- That with both strengths 0 and no rounding, a relocated event is within 100 m of where it was, with
+  the rare exceptions above.
+- That `--p-only` gives the same table, picks and map as the study with no S.
 - The tables, including the picks of drawn studies against straight rays.
 - That no output overwrites the study or another output.
-- The map: that each arrow has its row's ends and colour, and agrees with the axes and the key.
+- The map: that each arrow has its row's ends and colour, and agrees with the axes and the key, and
+  what it shows of S.
 - That the same inputs and seed give the same map. The compiler also checks that the experiment and
   the drawing use no clock, file or outside randomness.
