@@ -1,16 +1,10 @@
 # Notes
 
 ## Open questions about the spec
-- **May the outputs for P alone change, to mend a rare wrong answer?** Under a line of stations about
-  a kilometre long, an event can be `relocated` when its mirror image fits just as well. That
-  happened to 36 of 5,000 drawn lines at 5%, and to 8 with no lumps, where it can break the 100 m of
-  rule 5. Events with an S pick have the mend, which is one condition in `Search.contenders`. P alone
-  doesn't, since a study without S has to give the same outputs as it always has.
-- **Is `--p-only --s-strength 5` bad input if the study has no S velocities?** `--p-only` ignores
-  `--s-strength`, but `--s-strength` is bad input for such a study. Here it's refused: the study and
-  the options are checked in full, and only then is S left out.
-- **Must the S floor be below the P floor?** Only a layer's S is said to be below its P, so here the
-  floors needn't be in order.
+- **Should lumps that add up to more than the strength be held at it?** The ticket says that lumps
+  add, but SPEC.md keeps every velocity within the strength, and that comes first. So the random and
+  placed lumps are all added, and then the total is held to the strength: two of 80 in one place are
+  flat at 100 around their centre. To see one lump's whole shape, use `--placed-only`.
 
 ## Rules that must always hold
 1. Every perturbed velocity, P or S, is within that wave's strength of its layer's velocity.
@@ -28,12 +22,25 @@
 9. Nothing about S ever adds, removes or changes a P pick.
 10. `--p-only` gives exactly the table, picks and map of the study with everything about S left out.
 11. The true location never supplies an answer. It can only turn one into a failure.
+12. A placed lump changes no velocity at or beyond its radius.
+13. The order of the `lump` lines makes no difference.
+14. Placed lumps add exactly: two of 30 in one place act as one of 60, and 50 cancels -50.
+15. Picks are as accurate through placed lumps as through random ones, however small a lump is.
 
 ## Other rules
 - The ground is flat, the last layer has no bottom, and a depth on a boundary is in the layer below.
 - A layer may be slower than the one above it. One that's below its wave's floor is refused.
+- The S floor needn't be below the P floor.
 - The lumps don't bend rays.
+- The map's heading counts every `lump` line, even one that's cancelled or out of view. The view
+  doesn't grow to hold a lump.
+- The study and the options are checked in full before `--p-only` or `--placed-only` leaves anything
+  out. So `--p-only --s-strength 5` is refused for a study with no S, as is `--placed-only
+  --lump-size 0`.
 - The search isn't sure to find the best fit, and needn't be longer for P alone.
+- Outputs for P alone may change to mend a wrong answer. One is known, and awaits a ticket: the
+  mirror image under a short line of stations, which README.md describes. It can break the 100 m of
+  rule 5. Events with an S pick have the mend, which is one condition in `Search.contenders`.
 - The limits for an ambiguous location are 1 km and 100 m, whatever the network's size.
 - A study's size isn't limited.
 - An event with no S picks is located just as it would be with `--p-only`.

@@ -107,8 +107,9 @@ for 2 of 19,795.
 
 The search can also miss a rival that's under a kilometre away, which that check lets by. In
 networks about a kilometre wide, with no lumps and no rounding, it put 2 events in 100,000 more than
-100 m off with S, and 5 in 30,000 with P alone. With P alone, a short line of stations also
-occasionally chooses a side, as NOTES.md says.
+100 m off with S, and 5 in 30,000 with P alone. With P alone, under a line of stations about a
+kilometre long, an event can also be `relocated` when its mirror image fits just as well. That
+happened to 36 of 5,000 drawn lines at 5%, and to 8 with no lumps.
 
 ## What's proved, and what's tested
 Proved, for every input:
