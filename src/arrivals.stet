@@ -46,7 +46,7 @@ const gauss_offset = 0.5 / 3.0.sqrt()
 
 fn seconds_along(crust: Crust, layer: Size, from: Point, to: Point) -> F64 {
   length = from.distance_to(to)
-  steps = (length / crust.lumps.size * steps_per_lump).ceil()
+  steps = crust.lumps.random.map(random => (length / random.size * steps_per_lump).ceil()) else 1.0
   var seconds = 0.0
   for step in 0..(steps.to_int() else panic("a leg has a finite length")) {
     for offset in [-gauss_offset, gauss_offset] {

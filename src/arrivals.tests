@@ -55,6 +55,13 @@ test "a time is within the strength of the plain model's" (
   expect seconds * (1.0 - F64(strength) / 100.0) <= plain + 1e-6
 }
 
+test "a crust with no lumps has the plain model's times, whatever the strength" {
+  plain = Crust { model: continent(), lumps: crust.Lumps { strength: 50, random: none } }
+  (depth, distance) = (each(0.0, 3.0, 20.0), each(0.0, 10.0, 300.0))
+  expect travel_seconds(plain, at(0.0, 0.0, depth), at(distance, 0.0, 0.0))
+    .is_near(rays.first_ray(continent(), depth, distance).seconds, 1e-6)
+}
+
 fn finely_summed(crust: Crust, layer: Size, from: Point, to: Point) -> F64 {
   var slowness = 0.0
   for i in 0..5000 {

@@ -8,7 +8,8 @@ pub type Strength = Percent where 0 <= it <= 100
 // The distance from one fast lump to the next, from a metre to the Earth's circumference.
 pub type LumpSize = F64 where 0.001 <= it <= 40_000.0
 
-pub data Lumps { strength: Strength, size: LumpSize, seed: u64 }
+pub data RandomLumps { size: LumpSize, seed: u64 }
+pub data Lumps { strength: Strength, random: RandomLumps? }
 pub data Crust { model: Model, lumps: Lumps }
 
 // How far a place is toward the slowest or the fastest that the strength allows, in millionths.
@@ -16,11 +17,13 @@ const full_swing = 1_000_000
 
 type Swing = Int where -full_swing <= it <= full_swing
 
-fn Lumps.swing_at(self, point: Point) -> Swing {
+fn RandomLumps.swing_at(self, point: Point) -> Swing {
   noise = perlin.Noise { grid_spacing: @size, seed: @seed }
   value = noise.sample_3d(point.east, point.north, point.depth)
   (value * F64(full_swing)).to_int(-full_swing, full_swing) else panic("noise is from -1 to 1")
 }
+
+fn Lumps.swing_at(self, point: Point) -> Swing { @random?.swing_at(point) else 0 }
 
 spec fn is_within(velocity: Velocity, plain: Velocity, strength: Percent) -> Bool {
   // A Percent's units are ten-thousandths of the whole.

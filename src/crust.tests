@@ -1,4 +1,4 @@
-import ./samples { continent }
+import ./samples { continent, random_lumps }
 
 expect perturb(6, 1, 5, full_swing) == 6.3
 expect perturb(6, 1, 5, -full_swing) == 5.7
@@ -8,7 +8,7 @@ expect perturb(6, 0.001, 100, -full_swing) == 0.001
 
 // Velocities every 100 m along a line through one layer.
 fn profile(seed: u64, layer: Size, direction: Point) -> List<F64> {
-  crust = Crust { model: continent(), lumps: Lumps { strength: 10, size: 20.0, seed } }
+  crust = Crust { model: continent(), lumps: random_lumps(10, 20.0, seed) }
   start = Point { east: 1.0, north: 2.0, depth: 40.0 }
   List.filled_by(5000, i => F64(crust.velocity_at(layer, start + direction * (0.1 * F64(i)))))
 }
@@ -35,7 +35,6 @@ test "the seed chooses the lumps" {
 
 test "no place is left unperturbed by every seed" {
   origin = Point { east: 0.0, north: 0.0, depth: 0.0 }
-  swings =
-    List.filled_by(20, seed => Lumps { strength: 5, size: 20.0, seed: u64(seed) }.swing_at(origin))
+  swings = List.filled_by(20, seed => random_lumps(5, 20.0, u64(seed)).swing_at(origin))
   expect swings.any(swing => swing.abs() > full_swing / 4)
 }

@@ -1,5 +1,5 @@
 import ./arrivals { Network, Pick }
-import ./crust { Crust, Lumps, Strength }
+import ./crust { Crust, Strength }
 import ./samples {
   Trial, at, continent, continent_s, drawn_s_trial, drawn_trial, half_space, layered, lumpy,
   network_of, regional, rms_at,
@@ -180,7 +180,7 @@ test "with lumps, an event on the surface fits at least as well as its true loca
     (6.7, 0.8),
   ])
   event = at(-10.0, 10.0, 0.0)
-  lumps = Lumps { strength: 5, size: 10.0, seed: 173 }
+  lumps = samples.random_lumps(5, 10.0, 173)
   picks = arrivals.record(p_only(Crust { model, lumps }), network, event)
   outcome = locate(p_only(model), network.stations, picks)
   expect outcome is :located(_, rms) and rms <= rms_at(p_only(model), network, picks, event)

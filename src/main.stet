@@ -2,7 +2,7 @@
 import cli
 import io
 import system
-import ./crust { Crust, LumpSize, Lumps, Strength }
+import ./crust { Crust, LumpSize, Lumps, RandomLumps, Strength }
 import ./experiment
 import ./map
 import ./model { Model }
@@ -72,7 +72,8 @@ fn crusts_for(models: ByWave<Model>, options: Options) -> ByWave<Crust> {
     fail Failure.bad_input("--s-strength needs a study with S velocities")
   }
 
-  lumps = Lumps { strength: options.strength, size: options.lump_size, seed: options.seed }
+  random = RandomLumps { size: options.lump_size, seed: options.seed }
+  lumps = Lumps { strength: options.strength, random }
   s_lumps = Lumps { ..lumps, strength: options.s_strength else options.strength }
   ByWave {
     p: Crust { model: models.p, lumps },
@@ -104,11 +105,10 @@ fn run(options: Options) {
 
   // Both waves meet the lumps that were asked for, whatever was said about S.
   claim before experiment.run(crusts, _, _) {
-    crusts.p.lumps.seed == options.seed
-      and identical(crusts.p.lumps.size, options.lump_size)
-      and if crusts.s is some(s) {
-        s.lumps.seed == options.seed and identical(s.lumps.size, options.lump_size)
-      }
+    crusts.p.lumps.random is some(random)
+      and random.seed == options.seed
+      and identical(random.size, options.lump_size)
+      and if crusts.s is some(s) { identical(s.lumps.random, crusts.p.lumps.random) }
   }
 
   // It gets all of the study's stations, its ranges, and every event on its grid.

@@ -2,6 +2,7 @@
 import server/scenarios {
   CommandResult, read_file, read_file_bytes, run_command, start_command, write_file,
 }
+import ./samples { random_lumps }
 import ./waves
 
 // The first event is 12 km under A, and the second is out of range of all but B.
@@ -125,10 +126,10 @@ test "the same inputs and seed give the same map" with scenarios {
 test "the options are used as given, and have the defaults that README.md says" with scenarios {
   with_tool(() => {
     (options, lumps, exaggeration) = each(
-      ("--strength 5", Lumps { strength: 5, size: 40.0, seed: 1 }, 1.0),
+      ("--strength 5", random_lumps(5, 40.0, 1), 1.0),
       (
         "--strength 7.25 --lump-size 13 --seed 9 --exaggerate 2.5",
-        Lumps { strength: 7.25, size: 13.0, seed: 9 },
+        random_lumps(7.25, 13.0, 9),
         2.5,
       ),
     )

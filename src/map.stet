@@ -109,14 +109,16 @@ fn draw_axes(edit picture: Canvas, scales: Scales, corner: Spot) {
 fn strength_of(crust: Crust) -> Text { "{number(F64(crust.lumps.strength))}%" }
 
 fn draw_heading(edit picture: Canvas, crusts: ByWave<Crust>, events: [Event]) {
-  strengths = if crusts.s is some(s) {
+  var settings = if crusts.s is some(s) {
     "P strength {strength_of(crusts.p)}, S strength {strength_of(s)}"
   } else {
     "strength {strength_of(crusts.p)}"
   }
 
-  lumps = crusts.p.lumps
-  settings = "{strengths}, lump size {number(lumps.size)} km, seed {lumps.seed}"
+  if crusts.p.lumps.random is some(random) {
+    settings.add(", lump size {number(random.size)} km, seed {random.seed}")
+  }
+
   label(edit picture, "Mislocation by hidden lumps", vec2(18.0, 30.0), height: 18.0)
   label(edit picture, settings, vec2(18.0, 62.0))
   label(edit picture, tables.summary(events), vec2(18.0, 82.0))

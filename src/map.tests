@@ -100,8 +100,15 @@ test "with no S, the heading and the key say nothing of it" {
   for x in 0..picture.width { expect is_blank(picture, x, 1058, 1075) }
 }
 
+test "with no random lumps, the heading gives no seed or lump size" {
+  lumps = crust.Lumps { strength: 8, random: none }
+  picture = lopsided_map(p_only(Crust { model: half_space(), lumps }))
+  expect has_label(picture, "strength 8%", vec2(18.0, 62.0), :left)
+  for x in 128..picture.width { expect is_blank(picture, x, 52, 72) }
+}
+
 test "the longest heading fits the narrowest map" {
-  lumps = crust.Lumps { strength: 99.99, size: 39_999.999, seed: u64.max_value() }
+  lumps = samples.random_lumps(99.99, 39_999.999, u64.max_value())
   longest = Crust { model: half_space(), lumps }
   var picture = Canvas(Layout(1).cell_width(), heading_height, paper)
   draw_heading(edit picture, ByWave { p: longest, s: longest }, [])

@@ -2,7 +2,7 @@
 import random
 import ./arrivals { Network, Picks, Station }
 import ./canvas { Canvas }
-import ./crust { Crust, Lumps, Strength }
+import ./crust { Crust, LumpSize, Lumps, RandomLumps, Strength }
 import ./experiment { Event }
 import ./geiger { Hypocentre }
 import ./locator { Failure }
@@ -26,8 +26,12 @@ pub fn continent_s() -> Model {
   layered([(0.0, 2.2), (3.0, 3.4), (16.0, 3.8), (32.0, 4.5)], floor: 2)
 }
 
+pub fn random_lumps(strength: Strength, size: LumpSize, seed: u64) -> Lumps {
+  Lumps { strength, random: RandomLumps { size, seed } }
+}
+
 pub fn lumpy(model: Model, strength: Strength, seed: u64 = 1) -> Crust {
-  Crust { model, lumps: Lumps { strength, size: 30.0, seed } }
+  Crust { model, lumps: random_lumps(strength, 30.0, seed) }
 }
 
 pub fn at(east: F64, north: F64, depth: F64) -> Point { Point { east, north, depth } }
@@ -85,7 +89,7 @@ pub fn drawn_trial(seed: Int, strength: Strength) -> Trial {
   }
 
   truth = at(F64(rng.between(-reach, reach)) * 0.15, F64(rng.between(-reach, reach)) * 0.15, depth)
-  lumps = Lumps { strength, size: F64(rng.between(10, 60)), seed: rng.next() }
+  lumps = random_lumps(strength, F64(rng.between(10, 60)), rng.next())
   Trial { crusts: p_only(Crust { model, lumps }), network: network_of(places), truth }
 }
 
