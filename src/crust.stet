@@ -9,7 +9,11 @@ pub type Strength = Percent where 0 <= it <= 100
 pub type LumpSize = F64 where 0.001 <= it <= 40_000.0
 
 pub data RandomLumps { size: LumpSize, seed: u64 }
-pub data Lumps { strength: Strength, random: RandomLumps? }
+
+// At its centre, it changes a velocity by `share` percent of the strength.
+pub data PlacedLump { centre: Point, radius: LumpSize, share: Percent }
+
+pub data Lumps { strength: Strength, random: RandomLumps?, placed: List<PlacedLump> = [] }
 pub data Crust { model: Model, lumps: Lumps }
 
 // How far a place is toward the slowest or the fastest that the strength allows, in millionths.
@@ -23,7 +27,25 @@ fn RandomLumps.swing_at(self, point: Point) -> Swing {
   (value * F64(full_swing)).to_int(-full_swing, full_swing) else panic("noise is from -1 to 1")
 }
 
-fn Lumps.swing_at(self, point: Point) -> Swing { @random?.swing_at(point) else 0 }
+// How much of its share a lump has at a place, in millionths.
+fn PlacedLump.weight_at(self, point: Point) -> Swing {
+  gap = point - @centre
+  (squared, limit) = (gap.dot(gap), @radius * @radius)
+  if not (squared < limit) { return 0 }
+  inside = 1.0 - squared / limit
+  (inside * inside * F64(full_swing)).round().to_int(0, full_swing)
+    else panic("a weight is from 0 to 1")
+}
+
+// In ten-thousandths of a Swing. It's a whole number, so lumps add exactly, and in any order.
+fn PlacedLump.pull_at(self, point: Point) -> Int { @share.units * @weight_at(point) }
+
+// Lumps can add up to more than the strength, which bounds a velocity all the same. Only the total
+// is held to it, so that one lump can still cancel another.
+fn Lumps.swing_at(self, point: Point) -> Swing {
+  pull = @placed.sum(lump => lump.pull_at(point))
+  ((@random?.swing_at(point) else 0) + pull / 10_000).clamp(-full_swing, full_swing)
+}
 
 spec fn is_within(velocity: Velocity, plain: Velocity, strength: Percent) -> Bool {
   // A Percent's units are ten-thousandths of the whole.

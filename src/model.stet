@@ -19,6 +19,10 @@ pub data Point { east: F64, north: F64, depth: F64 }
 
 pub Point is vector
 
+pub fn Point.dot(self, other: Point) -> F64 {
+  @east * other.east + @north * other.north + @depth * other.depth
+}
+
 pub fn Point.distance_across(self, other: Point) -> F64 {
   gap = other - self
   (gap.east * gap.east + gap.north * gap.north).sqrt()

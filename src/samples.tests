@@ -2,7 +2,7 @@
 import random
 import ./arrivals { Network, Picks, Station }
 import ./canvas { Canvas }
-import ./crust { Crust, LumpSize, Lumps, RandomLumps, Strength }
+import ./crust { Crust, LumpSize, Lumps, Percent, PlacedLump, RandomLumps, Strength }
 import ./experiment { Event }
 import ./geiger { Hypocentre }
 import ./locator { Failure }
@@ -32,6 +32,18 @@ pub fn random_lumps(strength: Strength, size: LumpSize, seed: u64) -> Lumps {
 
 pub fn lumpy(model: Model, strength: Strength, seed: u64 = 1) -> Crust {
   Crust { model, lumps: random_lumps(strength, 30.0, seed) }
+}
+
+pub fn lump(centre: Point, radius: LumpSize, share: Percent) -> PlacedLump {
+  PlacedLump { centre, radius, share }
+}
+
+pub fn placed_only(model: Model, strength: Strength, placed: [PlacedLump]) -> Crust {
+  Crust { model, lumps: Lumps { strength, random: none, placed } }
+}
+
+pub fn with_placed(crust: Crust, placed: [PlacedLump]) -> Crust {
+  Crust { ..crust, lumps: Lumps { ..crust.lumps, placed } }
 }
 
 pub fn at(east: F64, north: F64, depth: F64) -> Point { Point { east, north, depth } }
