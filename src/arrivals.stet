@@ -1,5 +1,6 @@
 // Synthetic arrivals: what the stations record of an event in the perturbed crust.
-import ./crust { Crust }
+import arrays
+import ./crust { Crust, PlacedLump }
 import ./model { Coordinate, Point, to_micrometre }
 import ./rays
 import ./waves { ByWave, Wave }
@@ -44,14 +45,46 @@ pub fn Picks.count(self, wave: Wave) -> Size { @list.count(pick => pick.wave == 
 const steps_per_lump = 8.0
 const gauss_offset = 0.5 / 3.0.sqrt()
 
+// A stretch through placed lumps is halved until that changes its time by no more than this.
+const tolerance_seconds = 1e-6
+
+// Times a stretch by Simpson's rule. It's halved until each part is short beside the lumps that it
+// meets, so none is stepped over. It's halved further where the rule is still inexact, as in a vast
+// or very slow lump, or where the floor or the strength cuts one off.
+fn seconds_among(crust: Crust, near: [PlacedLump], layer: Size, from: Point, to: Point) -> F64 {
+  met = near.filter(lump => lump.meets(from, to))
+  length = from.distance_to(to)
+  if met.all(lump => length * steps_per_lump <= 2.0 * lump.radius) {
+    [a, b, c, d, e] = arrays.map([0.0, 0.25, 0.5, 0.75, 1.0], share => {
+      length / F64(crust.velocity_among(met, layer, from + (to - from) * share))
+    })
+
+    whole = (a + 4.0 * c + e) / 6.0
+    halved = (a + 4.0 * b + 2.0 * c + 4.0 * d + e) / 12.0
+    if (halved - whole).abs() <= tolerance_seconds { return halved }
+  }
+
+  middle = (from + to) / 2.0
+  seconds_among(crust, met, layer, from, middle) + seconds_among(crust, met, layer, middle, to)
+}
+
+// The steps suit the random lumps, and a placed lump only changes those that it's in.
 fn seconds_along(crust: Crust, layer: Size, from: Point, to: Point) -> F64 {
   length = from.distance_to(to)
   steps = crust.lumps.random.map(random => (length / random.size * steps_per_lump).ceil()) else 1.0
+  near = crust.lumps.placed.filter(lump => lump.meets(from, to))
   var seconds = 0.0
   for step in 0..(steps.to_int() else panic("a leg has a finite length")) {
+    start = from + (to - from) * (F64(step) / steps)
+    end = from + (to - from) * (F64(step + 1) / steps)
+    if near.any(lump => lump.meets(start, end)) {
+      seconds += seconds_among(crust, near, layer, start, end)
+      continue
+    }
+
     for offset in [-gauss_offset, gauss_offset] {
       point = from + (to - from) * ((F64(step) + 0.5 + offset) / steps)
-      seconds += length / (2.0 * steps) / F64(crust.velocity_at(layer, point))
+      seconds += length / (2.0 * steps) / F64(crust.velocity_among([], layer, point))
     }
   }
 

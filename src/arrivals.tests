@@ -1,5 +1,8 @@
-import ./crust { Strength }
-import ./samples { at, continent, half_space, layered, lumpy, network_of }
+import random
+import ./crust { Percent, Strength }
+import ./samples {
+  at, continent, half_space, layered, lump, lumpy, network_of, placed_only, with_placed,
+}
 import ./waves { p_only }
 
 fn timed(picks: Picks) -> List<(Int, Int)> { picks.list.map(pick => (Int(pick.station), pick.ms)) }
@@ -169,4 +172,89 @@ test "S is timed through its own lumps" {
   picks = record(crusts, network_of([(45.0, -30.0)]), event)
   seconds = finely_summed(crusts.of(:s), 0, event, at(45.0, -30.0, 0.0))
   expect F64(picks.list[1].ms).is_near(1000.0 * seconds, 1.0)
+}
+
+// The delay along a diameter of a lump whose centre is slow by `slow` of the layer's `speed`. It's
+// the integral of 1 / (1 - slow * (1 - x²)²), by partial fractions.
+fn exact_delay(radius: F64, slow: F64, speed: F64) -> F64 {
+  root = slow.sqrt()
+  first = (root / (1.0 - root)).sqrt().atan() / (root * (1.0 - root)).sqrt()
+  second = (root / (1.0 + root)).sqrt().atanh() / (root * (1.0 + root)).sqrt()
+  (first + second - 2.0) * radius / speed
+}
+
+test "a ray through a placed lump takes the exact time, whatever the lump's size and strength" {
+  (radius, strength) = (each(0.001, 0.02, 0.3, 12.0, 900.0), Percent(each(1, 20, 99)))
+  centre = at(each(-1000.0, 41.3, 18_999.9), 20_000.0, 0.0)
+  crust = placed_only(layered([(0.0, 5)], floor: 0.001), strength, [lump(centre, radius, -100)])
+  slow = F64(strength) / 100.0
+  delay = exact_delay(radius, slow, 5.0)
+
+  // The formula doesn't round a velocity to six decimals. This is the most that doing so can cost.
+  rounding = (0.4 * radius + delay) * 1e-6 / (5.0 * (1.0 - slow))
+  expect travel_seconds(crust, at(-20_000.0, 20_000.0, 0.0), at(20_000.0, 20_000.0, 0.0))
+    .is_near(8000.0 + delay, 2e-5 + rounding)
+}
+
+// At 50 m/s, the velocity's rounding makes stairs of a part in 10,000, which both sums only sample.
+// So they agree to a part in a million of this hour-long ray.
+test "a ray through a vast lump that all but stops it takes the time that a fine sum gives" {
+  crust = placed_only(layered([(0.0, 5)], floor: 0.001), 99, [lump(at(0.0, 0.0, 0.0), 900.0, -100)])
+  marks = List.filled_by(101, i => at(18.0 * F64(i) - 900.0, 0.0, 0.0))
+  parts = List.filled_by(100, i => finely_summed(crust, 0, marks[i], marks[i + 1]))
+  expect travel_seconds(crust, marks[0], marks[100]).is_near(parts.sum(), 1e-6 * parts.sum())
+}
+
+test "a lump of a metre delays a ray among the random ones, wherever it falls between the steps" {
+  random = lumpy(layered([(0.0, 0.3)], floor: 0.001), 20)
+  (event, station) = (at(0.0, 0.0, 0.0), at(1.0, 0.0, 0.0))
+  centre = at(0.003 + 0.047 * F64(each(0..20)), 0.0, 0.0)
+  crust = with_placed(random, [lump(centre, 0.001, -50)])
+  (entry, exit) = (centre - at(0.001, 0.0, 0.0), centre + at(0.001, 0.0, 0.0))
+  inside = finely_summed(crust, 0, entry, exit)
+  expect inside > finely_summed(random, 0, entry, exit) + 2e-4
+  outside = finely_summed(random, 0, event, entry) + finely_summed(random, 0, exit, station)
+  expect travel_seconds(crust, event, station).is_near(inside + outside, 2e-5)
+}
+
+// They overlap, so the floor and the strength often cut them off.
+test "a ray through drawn placed lumps takes the time that a fine sum gives" (seed: u32) {
+  var rng = random.new(seed)
+  (from, to) = (at(-20.0, 7.0, 14.0), at(25.0, -10.0, 0.0))
+  placed = List.filled_by(rng.between(1, 8), _ => {
+    radius = 0.3 * 100.0.pow(rng.float())
+    aside = at(rng.float() - 0.5, rng.float() - 0.5, rng.float() - 0.5) * radius
+    share = Percent.units(rng.between(-10_000, 10_000))
+    lump(from + (to - from) * rng.float() + aside, radius, share)
+  })
+
+  model = layered([(0.0, 5)], floor: 4.3)
+  crust = each(placed_only(model, 30, placed), with_placed(lumpy(model, 10, seed), placed))
+  expect travel_seconds(crust, from, to).is_near(finely_summed(crust, 0, from, to), 5e-4)
+}
+
+test "a head wave meets a placed lump on its way down, along or up" {
+  centre = each(at(10.0, 1.5, 6.0), at(10.0, 50.0, 7.5), at(10.0, 97.0, 4.0))
+  crust = placed_only(layered([(0.0, 3), (8.0, 5)]), 20, [lump(centre, 1.5, -100)])
+  (event, station) = (at(10.0, 0.0, 4.0), at(10.0, 100.0, 0.0))
+  (entry, exit) = (at(10.0, 3.0, 8.0), at(10.0, 94.0, 8.0))
+  expected = finely_summed(crust, 0, event, entry)
+    + finely_summed(crust, 1, entry, exit)
+    + finely_summed(crust, 0, exit, station)
+  expect expected > 23.2 + 0.03
+  expect travel_seconds(crust, event, station).is_near(expected, 5e-4)
+}
+
+test "a placed lump that a ray misses or only touches leaves its time exactly as it was" {
+  random = lumpy(half_space(), 10)
+  (event, station) = (at(0.0, 0.0, 0.0), at(50.0, 0.0, 0.0))
+  centre = each(at(-2.0, 0.0, 0.0), at(25.0, 2.0, 0.0), at(25.0, 0.0, 9.0), at(52.0, 0.0, 0.0))
+  expect travel_seconds(with_placed(random, [lump(centre, 2.0, 100)]), event, station)
+    == travel_seconds(random, event, station)
+}
+
+test "an event at a station takes no time, even inside a lump" {
+  origin = at(0.0, 0.0, 0.0)
+  expect travel_seconds(placed_only(half_space(), 8, [lump(origin, 1.0, 50)]), origin, origin)
+    == 0.0
 }

@@ -37,13 +37,19 @@ fn PlacedLump.weight_at(self, point: Point) -> Swing {
     else panic("a weight is from 0 to 1")
 }
 
+// Whether any of a straight line is inside the lump.
+pub fn PlacedLump.meets(self, from: Point, to: Point) -> Bool {
+  gap = @centre.nearest_on_line(from, to) - @centre
+  gap.dot(gap) < @radius * @radius
+}
+
 // In ten-thousandths of a Swing. It's a whole number, so lumps add exactly, and in any order.
 fn PlacedLump.pull_at(self, point: Point) -> Int { @share.units * @weight_at(point) }
 
 // Lumps can add up to more than the strength, which bounds a velocity all the same. Only the total
 // is held to it, so that one lump can still cancel another.
-fn Lumps.swing_at(self, point: Point) -> Swing {
-  pull = @placed.sum(lump => lump.pull_at(point))
+fn Lumps.swing_at(self, near: [PlacedLump], point: Point) -> Swing {
+  pull = near.sum(lump => lump.pull_at(point))
   ((@random?.swing_at(point) else 0) + pull / 10_000).clamp(-full_swing, full_swing)
 }
 
@@ -79,5 +85,16 @@ pub fn Crust.velocity_at(self, layer: Size, point: Point) -> Velocity {
   claim result > 0
   claim if @lumps.strength == 0 { result == @model.layers[layer].velocity }
 
-  perturb(@model.layers[layer].velocity, @model.floor, @lumps.strength, @lumps.swing_at(point))
+  @velocity_among(@lumps.placed, layer, point)
+}
+
+// The same, for a caller that knows that the place is outside every placed lump but those `near`.
+pub fn Crust.velocity_among(self, near: [PlacedLump], layer: Size, point: Point) -> Velocity {
+  require layer < @model.layers.size
+  claim is_within(result, @model.layers[layer].velocity, @lumps.strength)
+  claim result >= @model.floor and result > 0
+  claim if @lumps.strength == 0 { result == @model.layers[layer].velocity }
+
+  swing = @lumps.swing_at(near, point)
+  perturb(@model.layers[layer].velocity, @model.floor, @lumps.strength, swing)
 }

@@ -35,7 +35,7 @@ test "the seed chooses the lumps" {
 
 test "no place is left unperturbed by every seed" {
   origin = Point { east: 0.0, north: 0.0, depth: 0.0 }
-  swings = List.filled_by(20, seed => random_lumps(5, 20.0, u64(seed)).swing_at(origin))
+  swings = List.filled_by(20, seed => random_lumps(5, 20.0, u64(seed)).swing_at([], origin))
   expect swings.any(swing => swing.abs() > full_swing / 4)
 }
 

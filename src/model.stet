@@ -32,6 +32,14 @@ pub fn Point.distance_to(self, other: Point) -> F64 {
   @distance_across(other).hypot(other.depth - @depth)
 }
 
+// The nearest place on the straight line between two others.
+pub fn Point.nearest_on_line(self, from: Point, to: Point) -> Point {
+  line = to - from
+  along = (self - from).dot(line)
+  if along <= 0.0 { return from }
+  if along >= line.dot(line) { to } else { from + line * (along / line.dot(line)) }
+}
+
 pub data Layer { top: Depth, velocity: RockVelocity }
 
 pub fn Layer.speed(self) -> F64 { F64(@velocity) }
