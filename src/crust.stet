@@ -27,6 +27,10 @@ fn RandomLumps.swing_at(self, point: Point) -> Swing {
   (value * F64(full_swing)).to_int(-full_swing, full_swing) else panic("noise is from -1 to 1")
 }
 
+fn PlacedLump.shape(self) -> (F64, F64, F64, F64) {
+  (@centre.east, @centre.north, @centre.depth, @radius)
+}
+
 // How much of its share a lump has at a place, in millionths.
 fn PlacedLump.weight_at(self, point: Point) -> Swing {
   gap = point - @centre
@@ -45,6 +49,21 @@ pub fn PlacedLump.meets(self, from: Point, to: Point) -> Bool {
 
 // In ten-thousandths of a Swing. It's a whole number, so lumps add exactly, and in any order.
 fn PlacedLump.pull_at(self, point: Point) -> Int { @share.units * @weight_at(point) }
+
+// Lumps of one size in one place become one, and those that come to nothing are left out. That
+// changes no velocity, but a lump that's cancelled would still change the steps that time a ray.
+pub fn combine(lumps: [PlacedLump]) -> List<PlacedLump> {
+  var combined = List<PlacedLump>()
+  for lump in lumps.sorted_by(lump => lump.shape()) {
+    if edit combined.last() is some(last) and last.shape() == lump.shape() {
+      last.share += lump.share
+    } else {
+      combined.push(lump)
+    }
+  }
+
+  combined.filter(lump => lump.share != 0)
+}
 
 // Lumps can add up to more than the strength, which bounds a velocity all the same. Only the total
 // is held to it, so that one lump can still cancel another.
