@@ -5,7 +5,6 @@ import system
 import ./crust { Crust, LumpSize, Lumps, RandomLumps, Strength }
 import ./experiment
 import ./map
-import ./model { Model }
 import ./plot { Exaggeration }
 import ./study { Study }
 import ./tables
@@ -13,7 +12,7 @@ import ./waves { ByWave }
 
 // Maps how far hidden lumps in the crust pull earthquake locations off, and prints the errors.
 data Options {
-  study: cli.File,                 // the model, the stations and the grid of true events
+  study: cli.File,                 // the model, the stations, any lumps and the grid of true events
   strength: Strength,              // the most that a velocity is perturbed, in percent
   map: cli.File,                   // where to save the map, as PPM
   seed: u64 = 1,                   // chooses the lumps
@@ -67,13 +66,14 @@ fn write(path: Path?, contents: [u8]) {
   io.save_or_print(path, add => add(contents)) catch e { fail Failure.write_failed(e.unquoted()) }
 }
 
-fn crusts_for(models: ByWave<Model>, options: Options) -> ByWave<Crust> {
+fn crusts_for(given: Study, options: Options) -> ByWave<Crust> {
+  models = given.models
   if options.s_strength is not none and not models.has_s() {
     fail Failure.bad_input("--s-strength needs a study with S velocities")
   }
 
   random = RandomLumps { size: options.lump_size, seed: options.seed }
-  lumps = Lumps { strength: options.strength, random }
+  lumps = Lumps { strength: options.strength, random, placed: crust.combine(given.lumps) }
   s_lumps = Lumps { ..lumps, strength: options.s_strength else options.strength }
   ByWave {
     p: Crust { model: models.p, lumps },
@@ -119,7 +119,7 @@ fn run(options: Options) {
   }
 
   given = read_study(options.study)
-  crusts = crusts_for(given.models, options)
+  crusts = crusts_for(given, options)
   refuse_same_file(options.map, options.study)
   refuse_table_file(options.map)
   if options.picks is some(file) {

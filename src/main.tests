@@ -453,3 +453,54 @@ test "bad input about S is refused, even with --p-only" with scenarios {
     expect read_file_bytes("map.ppm") is none
   })
 }
+
+const three_stations = """
+  floor 2
+  layer 0 5
+  station MID 0 0
+  station EAST 35 0
+  station NORTH 0 35
+  {under_origin}
+  """
+
+const five_stations = three_stations + "station WEST -35 0\nstation SOUTH 0 -35\n"
+
+// The picks and the table's rows, less the headings.
+fn listing_of(text: Str, options: Str) -> (Text, Text) {
+  (result, picks, _) = outputs_of(text, options)
+  (picks.lines()[1..].join(" "), result.stdout.lines()[1..].join(" "))
+}
+
+test "a placed lump adds to the random ones, where a ray meets it" with scenarios {
+  with_tool(() => {
+    expect listing_of(three_stations + "lump -200 -200 10 50 40", "--strength 5 --seed 3")
+      == ("1,MID,2364 1,NORTH,7307 1,EAST,7463", "1,0.000,0.000,12.000,3,too few stations,,,,,,")
+
+    (picks, _) = listing_of(three_stations + "lump 18 0 6 12 40", "--strength 5 --seed 3")
+    expect picks == "1,MID,2364 1,NORTH,7307 1,EAST,7410"
+  })
+}
+
+test "a bad lump is refused" with scenarios {
+  with_tool(() => {
+    write_file("s", "lump 0 0 5 5 -100.01\n{five_stations}")
+    expect run_mapping("s --strength 5") == refusal(
+      2,
+      "s:1: expected a share from -100 to 100, with up to 2 decimals, but got -100.01",
+    )
+  })
+}
+
+test "lumps in any order give the same outputs, and split or cancelled ones the same picks"
+    with scenarios {
+  with_tool(() => {
+    (basin, ridge, options) = ("lump 3 0 2 9 -85\n", "lump 8 1 6 7 60\n", "--strength 30")
+    first = outputs_of(basin + ridge + small_s_study, options)
+    expect first.1 != outputs_of(small_s_study, options).1
+    expect outputs_of(ridge + small_s_study + "\n" + basin, options) == first
+
+    parts = "lump 8 1 6 7 30\nlump 0 0 6 30 50\n{basin}lump 8 1 6 7 30\nlump 0 0 6 30 -50\n"
+    (result, picks, _) = outputs_of(parts + small_s_study, options)
+    expect result == first.0 and picks == first.1
+  })
+}

@@ -1,10 +1,11 @@
-// Reads a study file, which gives the model, the stations and the grid of true events.
+// Reads a study file, which gives the model, the stations, any lumps and the grid of true events.
 import ./arrivals { Network, Station }
+import ./crust { LumpSize, Percent, PlacedLump }
 import ./model { Coordinate, Depth, Layer, Model, Point, RockVelocity, Velocity, to_micrometre }
 import ./waves { ByWave }
 
 pub data Grid { easts: List<F64>, norths: List<F64>, depths: List<F64> }
-pub data Study { models: ByWave<Model>, network: Network, grid: Grid }
+pub data Study { models: ByWave<Model>, network: Network, grid: Grid, lumps: List<PlacedLump> = [] }
 
 // The shallowest come first, and at each depth they go row by row from the south-west corner.
 pub fn Grid.events(self) -> List<Point> {
@@ -60,6 +61,16 @@ fn read_range(word: Str) -> F64 {
   fail mistake("expected a range above 0 km, but got {word}")
 }
 
+fn read_radius(word: Str) -> LumpSize {
+  if word.to_float() is some(km) and LumpSize.of(km) is some(radius) { return radius }
+  fail mistake("expected a radius from 0.001 to 40000 km, but got {word}")
+}
+
+fn read_share(word: Str) -> Percent {
+  if Percent.read(word) is some(share) and -100 <= share <= 100 { return share }
+  fail mistake("expected a share from -100 to 100, with up to 2 decimals, but got {word}")
+}
+
 fn read_axis(words: [Str], read: fn(Str) -> F64 fails Mistake) -> List<F64> {
   if words is [only] { return [read(only)] }
   [from_word, to_word, count_word] =
@@ -78,6 +89,7 @@ type Draft {
   layers: List<Layer> = [],
   s_layers: List<Layer> = [],
   stations: Map<Text, Station> = Map(),
+  lumps: List<PlacedLump> = [],
   floor: RockVelocity? = none,
   s_floor: RockVelocity? = none,
   range: F64? = none,
@@ -113,6 +125,15 @@ fn Draft.add_line(edit self, words: [Str]) {
         is_p_only: words.get(4) is not none,
       }
     }
+    ["lump", east, north, depth, radius, share] => {
+      centre = Point {
+        east: read_coordinate(east),
+        north: read_coordinate(north),
+        depth: read_depth(depth),
+      }
+
+      @lumps.push(PlacedLump { centre, radius: read_radius(radius), share: read_share(share) })
+    }
     ["range", km] => set_once(edit @range, "range", read_range(km))
     ["s-range", km] => set_once(edit @s_range, "s-range", read_range(km))
     ["grid", "east", ..] =>
@@ -129,10 +150,11 @@ table usage_of(keyword: Str) -> Str {
   "layer"   => "`layer TOP P` or `layer TOP P S`"
   "floor"   => "`floor P` or `floor P S`"
   "station" => "`station NAME EAST NORTH`, and then `p-only` or nothing"
+  "lump"    => "`lump EAST NORTH DEPTH RADIUS SHARE`"
   "range"   => "`range DISTANCE`"
   "s-range" => "`s-range DISTANCE`"
   "grid"    => "`grid east`, `grid north` or `grid depth`"
-  else      => "layer, floor, station, range, s-range or grid"
+  else      => "layer, floor, station, lump, range, s-range or grid"
 }
 
 fn missing(name: Str) -> Mistake { mistake("there's no `{name}` line") }
@@ -160,6 +182,7 @@ fn Draft.finish(self) -> Study {
     models: ByWave { p: plain, s: @s_model() },
     network: Network { stations: @stations.values(), range: @range, s_range: @s_range },
     grid: Grid { easts, norths, depths },
+    lumps: @lumps,
   }
 }
 

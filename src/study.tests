@@ -1,4 +1,4 @@
-import ./samples { at }
+import ./samples { at, lump }
 
 const lines = [
   "floor 4",
@@ -44,6 +44,17 @@ test "a study with S is read" {
   expect s.layers == [Layer { top: 0.0, velocity: 3 }, Layer { top: 20.0, velocity: 2 }]
   expect study.network.stations.map(station => station.is_p_only) == [true, false]
   expect study.network.s_range == 30.0 and study.network.range is none
+}
+
+test "every lump line is read, out to its limits" {
+  more =
+    "\nlump 1 -2 3.5 4 -12.25 # a basin\nlump -20000 20000 0 0.001 -100\nlump 0 0 6371 40000 100"
+  expect parse(lines.join("\n")).lumps == []
+  expect parse(lines.join("\n") + more).lumps == [
+    lump(at(1.0, -2.0, 3.5), 4.0, -12.25),
+    lump(at(-20_000.0, 20_000.0, 0.0), 0.001, -100),
+    lump(at(0.0, 0.0, 6371.0), 40_000.0, 100),
+  ]
 }
 
 test "stations keep the file's order, which settles ties between picks" {
@@ -101,7 +112,8 @@ fn complaint(line_number: Int, line: Str, original: [Str] = lines) -> Text {
   "nothing"
 }
 
-expect complaint(4, "quake 1 2") == "4: expected layer, floor, station, range, s-range or grid"
+expect complaint(4, "quake 1 2")
+  == "4: expected layer, floor, station, lump, range, s-range or grid"
 
 expect complaint(4, "station A 1")
   == "4: expected `station NAME EAST NORTH`, and then `p-only` or nothing"
@@ -127,6 +139,20 @@ expect complaint(1, "") == "there's no `floor` line"
 expect complaint(8, "") == "there's no `grid north` line"
 expect complaint(9, "") == "there's no `grid depth` line"
 expect complaint(6, "") == "nothing"
+
+expect complaint(4, each("lump", "lump 0 0 5 5", "lump 0 0 5 5 50 50"))
+  == "4: expected `lump EAST NORTH DEPTH RADIUS SHARE`"
+
+expect complaint(4, "lump {each("20000.1 0", "0 -20000.1", "NaN 0")} 5 5 50")
+  .starts_with("4: expected a position")
+
+expect complaint(4, "lump 0 0 {each("-0.1", "6371.1")} 5 50").starts_with("4: expected a depth")
+
+expect complaint(4, "lump 0 0 5 {each("0", "0.0009", "-5", "40000.1", "NaN", "Infinity")} 50")
+  .starts_with("4: expected a radius from 0.001 to 40000 km")
+
+expect complaint(4, "lump 0 0 5 5 {each("100.01", "-100.01", "0.001", "50%", "NaN", "1e30")}")
+  .starts_with("4: expected a share from -100 to 100")
 
 fn s_complaint(line_number: Int, line: Str) -> Text { complaint(line_number, line, s_lines) }
 
@@ -157,7 +183,11 @@ expect complaint(4, "s-range 30") == "`s-range` needs a study with S velocities"
 expect complaint(4, "station A 0 0 p-only") == "nothing"
 
 test "a damaged study is read or refused, and never panics" (position: u16, new_byte: u8?) {
-  var bytes = copy each(lines.join("\n"), s_lines.join("\n")).bytes
+  var bytes = copy each(
+    lines.join("\n"),
+    s_lines.join("\n"),
+    lines.join("\n") + "\nlump 1 -2 3.5 4 -12.25",
+  ).bytes
   index = Int(position) % bytes.size
   if new_byte is some(byte) { bytes[index] = byte } else { bytes.truncate(index) }
   study = parse(bytes.utf8_lossy()) catch e {
