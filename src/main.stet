@@ -21,6 +21,7 @@ data Options {
   picks: cli.File?,                // save the arrival times as CSV
   s_strength: Strength?,           // the same as --strength, for S, and equal to it by default
   p_only: Bool,                    // leave out everything about S
+  placed_only: Bool,               // leave out the random lumps
 }
 
 Options is cli.Cli {
@@ -72,7 +73,16 @@ fn crusts_for(given: Study, options: Options) -> ByWave<Crust> {
     fail Failure.bad_input("--s-strength needs a study with S velocities")
   }
 
-  random = RandomLumps { size: options.lump_size, seed: options.seed }
+  if options.placed_only and given.lumps.is_empty() {
+    fail Failure.bad_input("--placed-only needs a study with a `lump` line")
+  }
+
+  random: RandomLumps? = if options.placed_only {
+    none
+  } else {
+    RandomLumps { size: options.lump_size, seed: options.seed }
+  }
+
   lumps = Lumps { strength: options.strength, random, placed: crust.combine(given.lumps) }
   s_lumps = Lumps { ..lumps, strength: options.s_strength else options.strength }
   ByWave {
@@ -103,11 +113,12 @@ fn run(options: Options) {
     }
   }
 
-  // Both waves meet the lumps that were asked for, whatever was said about S.
+  // Both waves meet the random lumps that were asked for, whatever was said about S.
   claim before experiment.run(crusts, _, _) {
-    crusts.p.lumps.random is some(random)
-      and random.seed == options.seed
-      and identical(random.size, options.lump_size)
+    (crusts.p.lumps.random is none) == options.placed_only
+      and (if crusts.p.lumps.random is some(random) {
+        random.seed == options.seed and identical(random.size, options.lump_size)
+      })
       and if crusts.s is some(s) { identical(s.lumps.random, crusts.p.lumps.random) }
   }
 

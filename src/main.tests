@@ -504,3 +504,94 @@ test "lumps in any order give the same outputs, and split or cancelled ones the 
     expect result == first.0 and picks == first.1
   })
 }
+
+test "a slow lump under a station delays it, and makes the event too deep" with scenarios {
+  with_tool(() => {
+    expect listing_of(five_stations + "lump 0 0 5 5 -100", "--strength 7 --placed-only")
+      == (
+        "1,MID,2479 1,EAST,7400 1,NORTH,7400 1,WEST,7400 1,SOUTH,7400",
+        "1,0.000,0.000,12.000,5,relocated,0.000,0.000,0.591,0.000,-39,0",
+      )
+  })
+}
+
+test "a fast lump to one side pulls the event toward it" with scenarios {
+  with_tool(() => {
+    expect listing_of(five_stations + "lump 18 0 6 12 100", "--strength 7 --placed-only")
+      == (
+        "1,MID,2400 1,EAST,7230 1,NORTH,7400 1,WEST,7400 1,SOUTH,7400",
+        "1,0.000,0.000,12.000,5,relocated,0.453,0.000,0.306,0.453,-63,38",
+      )
+  })
+}
+
+test "placed lumps overlap, cancel, and may be on the surface" with scenarios {
+  with_tool(() => {
+    lumps = """
+      lump 18 0 6 12 30
+      lump 0 18 6 10 50
+      lump 22 3 2 9 42.5
+      lump 0 18 6 10 -50
+      lump 0 0 0 4 -60
+      """
+    expect listing_of(three_stations + lumps, "--strength 8.3 --placed-only")
+      == ("1,MID,2422 1,EAST,7298 1,NORTH,7400", "1,0.000,0.000,12.000,3,too few stations,,,,,,")
+  })
+}
+
+test "both waves' head waves meet a placed lump, each at its own strength" with scenarios {
+  with_tool(() => {
+    text = """
+      floor 2 1
+      layer 0 4 1.8
+      layer 6 5 3
+      station A 60 0
+      station B 0 45
+      grid east 0
+      grid north 0
+      grid depth 3
+      lump 30 2 9 10 -80
+      """
+    expect listing_of(text, "--strength 5.5 --s-strength 16.0 --placed-only")
+      == (
+        "1,B,P,10350 1,A,P,13418 1,B,S,19000 1,A,S,24347",
+        "1,0.000,0.000,3.000,4,2,too few stations,,,,,,",
+      )
+  })
+}
+
+test "a small lump on a long ray isn't missed" with scenarios {
+  with_tool(() => {
+    text = """
+      floor 2
+      layer 0 5
+      station A 100 0
+      station B 0 100
+      grid east 0
+      grid north 0
+      grid depth 0
+      lump 41.3 0 0 0.3 -100
+      """
+    expect listing_of(text, "--strength 20 --placed-only")
+      == ("1,B,20000 1,A,20015", "1,0.000,0.000,0.000,2,too few stations,,,,,,")
+  })
+}
+
+test "--placed-only ignores the seed and the lump size" with scenarios {
+  with_tool(() => {
+    text = five_stations + "lump 18 0 6 12 100"
+    expect outputs_of(text, "--strength 7 --placed-only --seed 9 --lump-size 0.001")
+      == outputs_of(text, "--strength 7 --placed-only")
+  })
+}
+
+test "--placed-only needs a lump line, though it may come to nothing" with scenarios {
+  with_tool(() => {
+    write_file("s", five_stations)
+    expect run_mapping("s --strength 5 --placed-only")
+      == refusal(2, "--placed-only needs a study with a `lump` line")
+    expect read_file_bytes("map.ppm") is none
+    expect listing_of(five_stations + "lump 0 0 5 5 0", "--strength 5 --placed-only")
+      == listing_of(five_stations, "--strength 0")
+  })
+}
