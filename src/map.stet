@@ -108,7 +108,7 @@ fn draw_axes(edit picture: Canvas, scales: Scales, corner: Spot) {
 
 fn strength_of(crust: Crust) -> Text { "{number(F64(crust.lumps.strength))}%" }
 
-fn draw_heading(edit picture: Canvas, crusts: ByWave<Crust>, events: [Event]) {
+fn draw_heading(edit picture: Canvas, crusts: ByWave<Crust>, placed_count: Int, events: [Event]) {
   var settings = if crusts.s is some(s) {
     "P strength {strength_of(crusts.p)}, S strength {strength_of(s)}"
   } else {
@@ -119,8 +119,12 @@ fn draw_heading(edit picture: Canvas, crusts: ByWave<Crust>, events: [Event]) {
     settings.add(", lump size {number(random.size)} km, seed {random.seed}")
   }
 
+  if placed_count > 0 { settings.add(", {placed_count.with_noun("placed lump")}") }
+
+  // The longest settings have to shrink to fit.
+  fit = min(F64(picture.width - 36) / lettering.width_of(settings, text_height), 1.0)
   label(edit picture, "Mislocation by hidden lumps", vec2(18.0, 30.0), height: 18.0)
-  label(edit picture, settings, vec2(18.0, 62.0))
+  label(edit picture, settings, vec2(18.0, 62.0), height: text_height * fit)
   label(edit picture, tables.summary(events), vec2(18.0, 82.0))
 }
 
@@ -208,7 +212,7 @@ pub fn draw(
   layout = Layout(study.grid.depths.size)
   scales = Scales(stations, events, layout.side, exaggeration)
   var picture = Canvas(layout.columns * layout.cell_width(), layout.key_top() + key_height, paper)
-  draw_heading(edit picture, crusts, events)
+  draw_heading(edit picture, crusts, study.lumps.size, events)
   for index, depth in study.grid.depths {
     (left, top) = layout.corner(index)
     corner = vec2(F64(left), F64(top))

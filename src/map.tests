@@ -1,4 +1,4 @@
-import ./samples { at, half_space, layered, lumpy, network_of, relocated }
+import ./samples { at, half_space, layered, lump, lumpy, network_of, placed_only, relocated }
 import ./study { Grid }
 import ./waves { p_only }
 
@@ -38,6 +38,7 @@ fn lopsided_map(crusts: ByWave<Crust> = p_only(lumpy(half_space(), 0))) -> Canva
     models: crusts.map(crust => crust.model),
     network: network_of([(0.0, -80.0), (100.0, 20.0)]),
     grid: Grid { easts: [40.0], norths: [-20.0], depths: [7.0] },
+    lumps: crusts.p.lumps.placed,
   }
 
   draw(study, crusts, [relocated(at(40.0, -20.0, 7.0), at(60.0, -20.0, 8.5))], 1.0)
@@ -96,6 +97,7 @@ test "with S, the heading gives both strengths, and the key explains the triangl
 test "with no S, the heading and the key say nothing of it" {
   picture = lopsided_map()
   expect has_label(picture, "strength 0%, lump size 30 km, seed 1", vec2(18.0, 62.0), :left)
+  for x in 378..picture.width { expect is_blank(picture, x, 52, 72) }
   expect has_label(picture, "shading: lumps at the true depth", vec2(532.0, 1084.0), :left)
   for x in 0..picture.width { expect is_blank(picture, x, 1058, 1075) }
 }
@@ -107,11 +109,25 @@ test "with no random lumps, the heading gives no seed or lump size" {
   for x in 128..picture.width { expect is_blank(picture, x, 52, 72) }
 }
 
+test "the heading counts the placed lumps" {
+  one = lump(at(0.0, 0.0, 7.0), 10.0, 50)
+  (crust, heading) = each(
+    (placed_only(half_space(), 8, [one]), "strength 8%, 1 placed lump"),
+    (
+      samples.with_placed(lumpy(half_space(), 8), [one, one]),
+      "strength 8%, lump size 30 km, seed 1, 2 placed lumps",
+    ),
+  )
+  picture = lopsided_map(p_only(crust))
+  expect has_label(picture, heading, vec2(18.0, 62.0), :left)
+  for x in 18 + 10 * heading.size..picture.width { expect is_blank(picture, x, 52, 72) }
+}
+
 test "the longest heading fits the narrowest map" {
   lumps = samples.random_lumps(99.99, 39_999.999, u64.max_value())
   longest = Crust { model: half_space(), lumps }
   var picture = Canvas(Layout(1).cell_width(), heading_height, paper)
-  draw_heading(edit picture, ByWave { p: longest, s: longest }, [])
+  draw_heading(edit picture, ByWave { p: longest, s: longest }, each(0, 1, 1_000_000), [])
   for x in picture.width - 18..picture.width { expect is_blank(picture, x, 0, picture.height) }
 }
 

@@ -93,6 +93,16 @@ test "the shading is P's lumps at the plot's depth" {
   }
 }
 
+test "the shading has a placed lump where the plot's depth cuts it" {
+  // It's 16 km above the plot, where it's 12 km in radius and has 0.36 squared of its share.
+  lump = samples.lump(at(20.5, 9.5, 4.0), 20.0, -100)
+  crusts = p_only(samples.placed_only(half_space(), 8, [lump]))
+  expect draw(plain_scales, crusts, [], [], 4.0).colour_at(70, 40) == lump_colour(-1.0)
+  picture = draw(plain_scales, crusts, [], [], 20.0)
+  expect picture.colour_at(70, 40).blue.is_near(lump_colour(-0.36 * 0.36).blue, 0.51)
+  expect picture.colour_at(78, 40) != blank and picture.colour_at(82, 40) == blank
+}
+
 test "a p-only station is a hollow triangle, but only when S is in use" {
   stations = [
     Station { name: "A", east: -20.0, north: 0.0 },
