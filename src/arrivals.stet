@@ -75,11 +75,13 @@ fn seconds_along(crust: Crust, layer: Size, from: Point, to: Point) -> F64 {
   near = crust.lumps.placed.filter(lump => lump.meets(from, to))
   var seconds = 0.0
   for step in 0..(steps.to_int() else panic("a leg has a finite length")) {
-    start = from + (to - from) * (F64(step) / steps)
-    end = from + (to - from) * (F64(step + 1) / steps)
-    if near.any(lump => lump.meets(start, end)) {
-      seconds += seconds_among(crust, near, layer, start, end)
-      continue
+    if not near.is_empty() {
+      start = from + (to - from) * (F64(step) / steps)
+      end = from + (to - from) * (F64(step + 1) / steps)
+      if near.any(lump => lump.meets(start, end)) {
+        seconds += seconds_among(crust, near, layer, start, end)
+        continue
+      }
     }
 
     for offset in [-gauss_offset, gauss_offset] {

@@ -67,9 +67,10 @@ pub fn combine(lumps: [PlacedLump]) -> List<PlacedLump> {
 
 // Lumps can add up to more than the strength, which bounds a velocity all the same. Only the total
 // is held to it, so that one lump can still cancel another.
-fn Lumps.swing_at(self, near: [PlacedLump], point: Point) -> Swing {
-  pull = near.sum(lump => lump.pull_at(point))
-  ((@random?.swing_at(point) else 0) + pull / 10_000).clamp(-full_swing, full_swing)
+inline fn Lumps.swing_at(self, near: [PlacedLump], point: Point) -> Swing {
+  random = @random?.swing_at(point) else 0
+  if near.is_empty() { return random }
+  (random + near.sum(lump => lump.pull_at(point)) / 10_000).clamp(-full_swing, full_swing)
 }
 
 spec fn is_within(velocity: Velocity, plain: Velocity, strength: Percent) -> Bool {
@@ -108,7 +109,13 @@ pub fn Crust.velocity_at(self, layer: Size, point: Point) -> Velocity {
 }
 
 // The same, for a caller that knows that the place is outside every placed lump but those `near`.
-pub fn Crust.velocity_among(self, near: [PlacedLump], layer: Size, point: Point) -> Velocity {
+// This and `swing_at` are inline since they run for every pixel, and for every step of a ray.
+pub inline fn Crust.velocity_among(
+  self,
+  near: [PlacedLump],
+  layer: Size,
+  point: Point,
+) -> Velocity {
   require layer < @model.layers.size
   claim is_within(result, @model.layers[layer].velocity, @lumps.strength)
   claim result >= @model.floor and result > 0
