@@ -27,8 +27,8 @@ fn RandomLumps.swing_at(self, point: Point) -> Swing {
   (value * F64(full_swing)).to_int(-full_swing, full_swing) else panic("noise is from -1 to 1")
 }
 
-fn PlacedLump.shape(self) -> (F64, F64, F64, F64) {
-  (@centre.east, @centre.north, @centre.depth, @radius)
+fn PlacedLump.shape(self) -> (u64, u64, u64, u64) {
+  (@centre.east.bits(), @centre.north.bits(), @centre.depth.bits(), @radius.bits())
 }
 
 // How much of its share a lump has at a place, in millionths.
@@ -50,11 +50,20 @@ pub fn PlacedLump.meets(self, from: Point, to: Point) -> Bool {
 // In ten-thousandths of a Swing. It's a whole number, so lumps add exactly, and in any order.
 fn PlacedLump.pull_at(self, point: Point) -> Int { @share.units * @weight_at(point) }
 
+pub spec fn pull_of(lumps: [PlacedLump], point: Point) -> Int {
+  lumps.sum(lump => lump.share.units * lump.weight_at(point))
+}
+
 // Lumps of one size in one place become one, and those that come to nothing are left out. That
 // changes no velocity, but a lump that's cancelled would still change the steps that time a ray.
 pub fn combine(lumps: [PlacedLump]) -> List<PlacedLump> {
+  claim every point: Point { pull_of(result, point) == pull_of(lumps, point) }
+
   var combined = List<PlacedLump>()
-  for lump in lumps.sorted_by(lump => lump.shape()) {
+  sorted = lumps.sorted_by(lump => lump.shape())
+  for index, lump in sorted {
+    invariant every point: Point { pull_of(combined, point) == pull_of(sorted[..index], point) }
+
     if edit combined.last() is some(last) and last.shape() == lump.shape() {
       last.share += lump.share
     } else {
@@ -65,9 +74,15 @@ pub fn combine(lumps: [PlacedLump]) -> List<PlacedLump> {
   combined.filter(lump => lump.share != 0)
 }
 
+spec fn swing_for(random: RandomLumps?, pull: Int, point: Point) -> Int {
+  max(min((random?.swing_at(point) else 0) + pull / 10_000, full_swing), -full_swing)
+}
+
 // Lumps can add up to more than the strength, which bounds a velocity all the same. Only the total
 // is held to it, so that one lump can still cancel another.
 inline fn Lumps.swing_at(self, near: [PlacedLump], point: Point) -> Swing {
+  claim result == swing_for(@random, pull_of(near, point), point)
+
   random = @random?.swing_at(point) else 0
   if near.is_empty() { return random }
   (random + near.sum(lump => lump.pull_at(point)) / 10_000).clamp(-full_swing, full_swing)
@@ -123,4 +138,58 @@ pub inline fn Crust.velocity_among(
 
   swing = @lumps.swing_at(near, point)
   perturb(@model.layers[layer].velocity, @model.floor, @lumps.strength, swing)
+}
+
+// Whether two crusts differ only in their placed lumps, which were combined from these lists.
+spec fn differ_by(crust: Crust, lumps: [PlacedLump], other: Crust, others: [PlacedLump]) -> Bool {
+  identical(crust.model, other.model)
+    and crust.lumps.strength == other.lumps.strength
+    and identical(crust.lumps.random, other.lumps.random)
+    and every point: Point {
+      pull_of(crust.lumps.placed, point) == pull_of(lumps, point)
+        and pull_of(other.lumps.placed, point) == pull_of(others, point)
+    }
+}
+
+spec fn is_beyond(lump: PlacedLump, point: Point) -> Bool {
+  gap = point - lump.centre
+  gap.east * gap.east + gap.north * gap.north + gap.depth * gap.depth >= lump.radius * lump.radius
+}
+
+// A placed lump changes no velocity at or beyond its radius.
+pub proof fn lump_ends_at_its_radius(
+  crust: Crust,
+  other: Crust,
+  lumps: [PlacedLump],
+  lump: PlacedLump,
+  layer: Size,
+  point: Point,
+) {
+  require differ_by(crust, lumps, other, lumps + [lump]), is_beyond(lump, point)
+  require layer < crust.model.layers.size
+  claim if crust.velocity_at(layer, point) returns this
+      and other.velocity_at(layer, point) returns that {
+    this == that
+  }
+
+  prove pull_of(crust.lumps.placed, point) == pull_of(other.lumps.placed, point)
+}
+
+// The order of the lumps changes no velocity.
+pub proof fn order_of_lumps_is_ignored(
+  crust: Crust,
+  other: Crust,
+  lumps: [PlacedLump],
+  reordered: [PlacedLump],
+  layer: Size,
+  point: Point,
+) {
+  require differ_by(crust, lumps, other, reordered), is_permutation(lumps, reordered)
+  require layer < crust.model.layers.size
+  claim if crust.velocity_at(layer, point) returns this
+      and other.velocity_at(layer, point) returns that {
+    this == that
+  }
+
+  prove pull_of(crust.lumps.placed, point) == pull_of(other.lumps.placed, point)
 }

@@ -99,13 +99,7 @@ test "placed lumps add to the random ones as the formula says, up to the strengt
 test "lumps are combined if they have the same centre and radius" {
   (a, b) =
     (lump(middle, 10.0, 30), each(lump(middle, 9.0, 5), lump(middle - axes[each(0..3)], 10.0, 5)))
-  expect combine([a, b, a]) == [b, lump(middle, 10.0, 60)]
+  expect combine([a, b, a]).sorted_by(one => one.share) == [b, lump(middle, 10.0, 60)]
   expect combine([a, b, lump(middle, 10.0, -30)]) == [b]
   expect combine([lump(middle, 10.0, 0)]) == []
-}
-
-test "a lump at -0 cancels one at 0" {
-  other = lump(at(0.0, 1.0, 0.0), 2.0, 10)
-  expect combine([lump(at(-0.0, 5.0, 0.0), 2.0, 50), other, lump(at(0.0, 5.0, -0.0), 2.0, -50)])
-    == [other]
 }

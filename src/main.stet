@@ -122,6 +122,14 @@ fn run(options: Options) {
       and if crusts.s is some(s) { identical(s.lumps.random, crusts.p.lumps.random) }
   }
 
+  // They meet the study's placed lumps too.
+  claim before experiment.run(crusts, _, _) {
+    any read_study(_) returned loaded {
+      identical(crusts.p.lumps.placed, crust.combine(loaded.lumps))
+        and if crusts.s is some(s) { identical(s.lumps.placed, crusts.p.lumps.placed) }
+    }
+  }
+
   // It gets all of the study's stations, its ranges, and every event on its grid.
   claim before experiment.run(_, network, truths) {
     any read_study(_) returned loaded {

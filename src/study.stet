@@ -132,7 +132,12 @@ fn Draft.add_line(edit self, words: [Str]) {
         depth: read_depth(depth),
       }
 
-      @lumps.push(PlacedLump { centre, radius: read_radius(radius), share: read_share(share) })
+      // Adding 0 turns -0 into 0, so that lumps at the two are combined.
+      @lumps.push(PlacedLump {
+        centre: centre + 0.0,
+        radius: read_radius(radius),
+        share: read_share(share),
+      })
     }
     ["range", km] => set_once(edit @range, "range", read_range(km))
     ["s-range", km] => set_once(edit @s_range, "s-range", read_range(km))
