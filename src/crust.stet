@@ -190,6 +190,4 @@ pub proof fn order_of_lumps_is_ignored(
       and other.velocity_at(layer, point) returns that {
     this == that
   }
-
-  prove pull_of(crust.lumps.placed, point) == pull_of(other.lumps.placed, point)
 }
