@@ -45,3 +45,17 @@ awk -F, 'NR > 1 {
 grep -q ',S,' s-picks.csv
 "$PROGRAM" "$shear" --strength 5 --p-only --map p.ppm --picks p-picks.csv > p.csv
 grep -v ',S,' s-picks.csv | cut -d, -f1,2,4 | cmp - p-picks.csv
+
+# The third example's slow lump pushes away every event that's near it, but not at its centre.
+lump="$(dirname "$0")/../examples/lump.study"
+"$PROGRAM" "$lump" --strength 8 --placed-only --map lump.ppm > lump.csv
+awk -F, 'NR > 1 {
+  east = $2 - 20; north = $3 + 10; squared = east * east + north * north
+  if ($6 != "relocated") exit 1
+  if (squared > 0 && squared <= 900 && east * $7 + north * $8 <= 0) exit 1
+}' lump.csv
+
+# Lumps that cancel change no pick or error, though most rays cross them.
+{ cat "$study"; echo 'lump 0 0 10 45 50'; echo 'lump 0 0 10 45 -50'; } > cancelled.study
+"$PROGRAM" cancelled.study --strength 5 --seed 7 --map c.ppm --picks c-picks.csv | cmp - errors.csv
+cmp picks.csv c-picks.csv
