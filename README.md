@@ -1,9 +1,10 @@
 # mislocate
 
 Shows how far unmodelled lumps in the crust pull earthquake locations off. It adds smooth, random,
-three-dimensional perturbations to a layered velocity model, times a grid of events through them,
-and relocates each event with the plain model. It prints the errors as CSV, and saves a PPM map
-with an arrow from each true location to its computed one: blue if too shallow, red if too deep.
+three-dimensional perturbations to a layered velocity model, along with any that you place yourself,
+times a grid of events through them, and relocates each event with the plain model. It prints the
+errors as CSV, and saves a PPM map with an arrow from each true location to its computed one: blue
+if too shallow, red if too deep.
 
     stet build
     tmp/main examples/basin.study --strength 8 --seed 7 --exaggerate 3 --map map.ppm > errors.csv
@@ -14,14 +15,36 @@ with an arrow from each true location to its computed one: blue if too shallow, 
 | `--map PATH` | Where to save the map, which has a plot for each true depth. Required. |
 | `--s-strength PERCENT` | The same for S, which meets the same lumps. Equal to `--strength` by default. |
 | `--p-only` | Gives what the study would with everything about S left out. Ignores `--s-strength`. |
-| `--seed N` | Chooses the lumps. 1 by default. |
-| `--lump-size KM` | Roughly the distance from one fast lump to the next. 40 by default. |
+| `--placed-only` | Leaves out the random lumps, and ignores `--seed` and `--lump-size`. The study has to place one. |
+| `--seed N` | Chooses the random lumps. 1 by default. |
+| `--lump-size KM` | Roughly the distance from one fast random lump to the next. 40 by default. |
 | `--exaggerate TIMES` | Lengthens the arrows. By default they're to scale. |
 | `--picks PATH` | Also saves the arrival times as CSV: `event,station,arrival_ms`. |
 
 It exits with 2 for bad input and 3 if an output can't be written. A failed event is a result, and
 not an error. With ten stations and four layers, four cores do about 1,000 events a second. With 20
-layers it's about 120, and with 80 it's about 15. Twice the picks take about twice as long.
+layers it's about 120, and with 80 it's about 15. Twice the picks take about twice as long. A
+thousand placed lumps add about 2 seconds for each plot.
+
+## One lump
+examples/lump.study places one slow lump, 25 km in radius, under the south-east of ten stations.
+
+    #     east  north  depth  radius  share
+    lump    20    -10      6      25   -100
+
+    $ tmp/main examples/lump.study --strength 8 --placed-only --exaggerate 5 --map lump.ppm > lump.csv
+    121 of 121 events relocated, median error 0.45 km across and 0.49 km in depth
+
+The map shows the lump as a sandy disc, with the arrows around it pointing away. The longest, 5.1 km,
+is in the south-east corner, where most rays cross the lump. A study may have any number of them.
+- At its centre, a lump changes a layer's velocity by its share, in percent, of that wave's strength.
+  Positive is fast. At `--strength 8`, a share of -50 is 4% slow.
+- At a straight-line distance d under its radius r, the change is that times (1 - (d/r)²)², in
+  whichever layer the place is.
+- Placed lumps add to each other and to the random ones, in any order. The total is then held to the
+  strength, and the velocity to the floor.
+- The map's shading includes them, and its heading counts them. With `--placed-only`, it gives no seed
+  or lump size.
 
 ## With and without S
 examples/shear.study has 195 events at 6 km under twelve stations, eight of which pick S too.
@@ -52,6 +75,7 @@ Lengths are in km, velocities are in km/s, and stations are on the surface.
     station DUN 47 34
     station FOX 21 -47
     station GAP -33 -45
+    lump 20 -10 6 25 -100 # optional: east, north, depth, radius and share
     range 120             # optional: a station misses epicentres that are farther away
     grid east -40 40 9    # the true events: from, to and how many
     grid north -40 40 9
@@ -71,6 +95,8 @@ For S, give the floor and every layer a second velocity. A layer's S has to be l
 | Velocities, P or S | From 0.001 to 100 km/s, with up to six decimals. A layer below its wave's floor is refused. |
 | Strengths | From 0 to 100%, with up to two decimals. |
 | Positions and depths | Up to 20,000 km each way from the origin, and from 0 to 6,371 km down. |
+| A lump's radius, `--lump-size` | From 0.001 to 40,000 km. |
+| A lump's share | From -100 to 100, with up to two decimals. |
 | `range`, `s-range` | Above 0 km. An epicentre on the edge is in range. |
 | The study's size | Unlimited. A grid that's too large for memory ends the program with exit code 102. |
 
@@ -95,7 +121,8 @@ A pick is the first arrival among its wave's direct ray and head waves, which th
 decide. Each is timed through the lumps along its path in the plain model. Rays aren't bent by the
 lumps, which is right to first order in the strength, so treat results for strong or small lumps as
 a sketch. On a 50 km path at 8%, bending would change the lumps' delay by about a tenth with 40 km
-lumps, and by nearly half with 15 km ones.
+lumps, and by nearly half with 15 km ones. A ray's steps are shortened inside a placed lump, so that
+even one of a metre is timed as accurately as the random ones.
 
 The locator is Geiger's method, from many starting points, and isn't told where the event was. It
 can still miss the best fit, or a rival to it. So each answer is then checked against the true
@@ -116,8 +143,13 @@ Proved, for every input:
 - Every perturbed velocity, P or S, is within its wave's strength of its layer's velocity, and is
   never below that wave's floor. With a strength of 0, it's the layer's velocity. The experiment runs
   with the strengths that were asked for, one seed and lump size for both waves, and the models,
-  stations and grid that were read. It uses S exactly when the study has it and there's no
-  `--p-only`. That a ray asks for the right layer is only tested.
+  placed lumps, stations and grid that were read. It uses S exactly when the study has it and there's
+  no `--p-only`, and random lumps exactly when there's no `--placed-only`. That a ray asks for the
+  right layer is only tested.
+- A placed lump changes no velocity at or beyond its radius, and the lumps' order changes no velocity.
+  They add exactly, to each other and to the random ones, before the total is held to the strength.
+  A lump's shape inside its radius is only tested, as is finding the lumps that a ray meets, and so
+  that their order changes no pick.
 - Each station in range makes exactly one P pick of an event. It makes one S pick too, exactly if S
   is in use, it listens for S, and S is later than P. There are no other picks. Each is its wave's
   travel time from that event to that station, in whole milliseconds. Picks are in order of time,
@@ -138,12 +170,15 @@ Checked on every event as the program runs, with a proof that no location skips 
   kilometre of it. That it always fits so well with both strengths 0 is only tested, as is working
   out each rms and distance.
 
-The proofs take it as given that a run finishes. It checks as it runs that the noise is from -1 to 1.
-They stop at the list of results, and don't cover the files that are made from it.
+The proofs take it as given that a run finishes. It checks as it runs that the noise is from -1 to 1,
+and a placed lump's weight from 0 to 1. They stop at the list of results, and don't cover the files
+that are made from it.
 
 Only tested:
 - Reading the study and the other options, and that the lumps are smooth and as strong as asked.
 - The travel times, against a search for the quickest path and the formula for a smooth gradient.
+  Through placed lumps, against the exact integral for one, and a fine sum for several.
+- That lumps that cancel change no pick, and that `--placed-only` ignores the seed and the lump size.
 - That events are relocated at all, and that nothing else fits better: against a grid search, and on
   drawn models and networks, with and without lumps and S. When the other three reasons are given.
 - That with both strengths 0 and no rounding, a relocated event is within 100 m of where it was, with
@@ -152,6 +187,6 @@ Only tested:
 - The tables, including the picks of drawn studies against straight rays.
 - That no output overwrites the study or another output.
 - The map: that each arrow has its row's ends and colour, and agrees with the axes and the key, and
-  what it shows of S.
+  what it shows of S and of placed lumps.
 - That the same inputs and seed give the same map. The compiler also checks that the experiment and
   the drawing use no clock, file or outside randomness.
