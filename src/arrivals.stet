@@ -1,5 +1,4 @@
 // Synthetic arrivals: what the stations record of an event in the perturbed crust.
-import arrays
 import ./crust { Crust, PlacedLump }
 import ./model { Coordinate, Point, to_micrometre }
 import ./rays
@@ -55,9 +54,9 @@ fn seconds_among(crust: Crust, near: [PlacedLump], layer: Size, from: Point, to:
   met = near.filter(lump => lump.meets(from, to))
   length = from.distance_to(to)
   if met.all(lump => length * steps_per_lump <= 2.0 * lump.radius) {
-    [a, b, c, d, e] = arrays.map([0.0, 0.25, 0.5, 0.75, 1.0], share => {
+    [a, b, c, d, e] = [0.0, 0.25, 0.5, 0.75, 1.0].map(share => {
       length / F64(crust.velocity_among(met, layer, from + (to - from) * share))
-    })
+    }) else panic("each of the five places has a time")
 
     whole = (a + 4.0 * c + e) / 6.0
     halved = (a + 4.0 * b + 2.0 * c + 4.0 * d + e) / 12.0
