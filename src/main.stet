@@ -15,7 +15,7 @@ data Options {
   study: cli.File,                 // the model, the stations, any lumps and the grid of true events
   strength: Strength,              // the most that a velocity is perturbed, in percent
   map: cli.File,                   // where to save the map, as PPM
-  seed: u64 = 1,                   // chooses the lumps
+  seed: u64 = 1,                   // chooses the random lumps
   lump_size: LumpSize = 40.0,      // roughly the distance from one fast lump to the next
   exaggerate: Exaggeration = 1.0,  // draw arrows this many times their real length
   picks: cli.File?,                // save the arrival times as CSV
