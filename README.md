@@ -140,21 +140,20 @@ happened to 36 of 5,000 drawn lines at 5%, and to 8 with no lumps.
 
 ## What's proved, and what's tested
 Proved, for every input:
+- The experiment runs with the strengths that were asked for, and with the models, placed lumps,
+  stations and grid that were read. P and S meet the same lumps.
+- It uses S exactly when the study has it and there's no `--p-only`. It uses random lumps, of the seed
+  and size that were asked for, exactly when there's no `--placed-only`.
 - Every perturbed velocity, P or S, is within its wave's strength of its layer's velocity, and is
-  never below that wave's floor. With a strength of 0, it's the layer's velocity. The experiment runs
-  with the strengths that were asked for, one seed and lump size for both waves, and the models,
-  placed lumps, stations and grid that were read. It uses S exactly when the study has it and there's
-  no `--p-only`, and random lumps exactly when there's no `--placed-only`. That a ray asks for the
-  right layer is only tested.
+  never below that wave's floor. With a strength of 0, it's the layer's velocity.
 - A placed lump changes no velocity at or beyond its radius, and the lumps' order changes no velocity.
-  They add exactly, to each other and to the random ones, before the total is held to the strength.
-  A lump's shape inside its radius is only tested, as is finding the lumps that a ray meets, and so
-  that their order changes no pick.
-- Each station in range makes exactly one P pick of an event. It makes one S pick too, exactly if S
-  is in use, it listens for S, and S is later than P. There are no other picks. Each is its wave's
-  travel time from that event to that station, in whole milliseconds. Picks are in order of time,
-  and ties are in the stations' order. Which stations are in range, which listen for S (`p-only` and
-  `s-range`), and working out a travel time, are only tested.
+- At any place, the placed and random lumps add up to one total, which is then held to the strength.
+  That the velocity follows that total, faster for a positive share, is only tested, as is a lump's
+  shape inside its radius.
+- Each station in range makes exactly one P pick of an event. It makes one S pick too, exactly when S
+  is in use, it listens for S, and S is later than P. There are no other picks.
+- Each pick is its wave's travel time from that event to that station, in whole milliseconds. Picks
+  are in order of time, and ties are in the stations' order.
 - Every S pick comes after a P pick at the same station.
 - Nothing about S adds, removes or changes a P pick: not its velocities, strength, range or stations.
 - Every place on the grid is an event, and each event gets exactly one result, in order, with its own
@@ -163,6 +162,11 @@ Proved, for every input:
 - A location is what the locator makes of that event's picks, the stations and the plain models. The
   true location never supplies one.
 
+Those rules rest on two jobs that are only tested:
+- Deciding which stations are in range, and which listen for S (`p-only` and `s-range`).
+- Working out a travel time, which includes finding the layers and the lumps that a ray meets. So
+  it's only tested that the lumps' order changes no pick.
+
 Checked on every event as the program runs, with a proof that no location skips the check:
 - A location fits its picks as well as the true one does, but for their rounding: its mean square
   residual is at most (0.5 ms)² more.
@@ -170,9 +174,9 @@ Checked on every event as the program runs, with a proof that no location skips 
   kilometre of it. That it always fits so well with both strengths 0 is only tested, as is working
   out each rms and distance.
 
-The proofs take it as given that a run finishes. It checks as it runs that the noise is from -1 to 1,
-and a placed lump's weight from 0 to 1. They stop at the list of results, and don't cover the files
-that are made from it.
+The proofs stop at the list of results, and don't cover the tables or the map that are made from it.
+They also take it as given that a run finishes. A run would stop with an error if a random or placed
+lump's own value were ever out of its range, which is checked each time.
 
 Only tested:
 - Reading the study and the other options, and that the lumps are smooth and as strong as asked.
