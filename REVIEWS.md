@@ -51,7 +51,7 @@ fits just as well.** Run this with `--strength 10 --lump-size 100 --map map.ppm`
   ticket's cases ask for this, but an instructor who shows one small lump isn't warned by the program.
 - **Rounding alone can look like a bias in depth.** Take `layer 0 6`, `layer 30 8`, stations at (0, 0),
   (±40, 0) and (±20, ±35), and an event at (60, 40) on the surface. At `--strength 0` it's `relocated`
-  0.724 km too deep, which is the strongest red on the map. Rule 5 allows that.
+  0.724 km too deep, with no lump to blame. Rule 5 allows that.
 - **Picks through strong random lumps aren't good to the millisecond.** Adding
   `lump 20000 20000 0 28600 0.01`, which is too faint to matter, to examples/shear.study with seed 7
   moves picks by up to 1 ms at 8%, 3 ms at 20%, 18 ms at 50% and 31 ms at 100%.
