@@ -69,3 +69,62 @@ fits just as well.** Run this with `--strength 10 --lump-size 100 --map map.ppm`
   6,680 events near one lump.
 - 33 odd `lump` lines at and beyond each limit, CRLF, a study given twice or by a pipe, no stations,
   tiny `--lump-size`, and outputs that clash, go through links or meet a full disk.
+
+## 2027-01-07, a second review, at 3347189
+
+The program hasn't changed since the first, so its two bugs are still open.
+
+### Bugs
+
+**3. With P alone, events outside a network are often `relocated` though they're ambiguous.** Run this
+with `--strength 5 --seed 5 --map map.ppm`:
+
+    floor 4
+    layer 0 6
+    station A 0 0
+    station B 10 1
+    station C 3 9
+    station D -8 6
+    station E -7 -7
+    station F 4 -9
+    grid east 70
+    grid north -20
+    grid depth 5
+
+- Right: `ambiguous location`. README.md gives that when a place a kilometre or more away fits as well
+  but for rounding, which it puts at (0.5 ms)² in the mean square residual. The answer,
+  (276.442, -103.267, 0), has an rms of 23.994 ms. The place (290.498, -108.505, 0), 15 km from it,
+  has 23.999 ms, which is 0.23 ms² more. The rays are straight, so `--picks` is enough to check this.
+- Seen: `1,70.000,-20.000,5.000,6,relocated,206.442,-83.267,-5.000,222.602,-36949,24`.
+- It needs no lumps. At `--strength 0`, an event at (80, 50, 5) is `relocated` at
+  (79.907, 49.934, 4.839), though (81.179, 50.728, 4.885), 1.5 km from there, fits with an rms of 0.496 ms.
+- README.md admits a missed rival of this size only with lumps, and for 26 of 19,136 events. Here it's
+  common. With `grid east -80 80 17` and `grid north -80 80 17`, 127 of the 254 `relocated` events
+  have one, and 73 of 266 at strength 0. With the four layers of examples/basin.study and a depth of
+  20, it's 100 of 271 at strength 0. For drawn networks up to 40 km wide, with events out to 100 km
+  each way, it's 188 of 1,455. I found none with S, and none in the three examples.
+
+### For the owner to decide
+- **A missed best fit can give the depth error the wrong sign.** README.md admits such misses, and I
+  found about as many as it says: 5 in 6,252 with P alone and lumps. Take `floor 2`, layers `0 5.8`,
+  `2 4`, `6 6` and `30 8`, stations at (2.9, 5.2), (-28.3, 39.1), (-16.8, 33.3), (34.7, 35.2) and
+  (38.2, -49), and an event at (0, -50, 1.4). With `--strength 3 --seed 679` it's `relocated` 1.4 km too
+  shallow, with an rms of 14.6 ms. But (0.518, -49.594, 4.857), 3.5 km too deep, has 14.1 ms.
+- **A mine's map shows next to nothing.** For a network 250 m wide at 5%, the study takes up a quarter
+  of the plot's width, since the view is never under a kilometre. Every arrow is grey, since the
+  colour scale is at least 0.5 km, and the heading rounds a median error of some metres to 0.00 km.
+- **With `--strength 0 --s-strength 8`, the map shows arrows but no lumps,** since the shading is P's.
+  Its key reads "0% slow" to "0% fast". Try examples/shear.study.
+
+### Tried, with no other bug found
+- 22,500 events in 900 drawn studies, against a separate ray tracer and search: events down to 600 km,
+  on boundaries and outside the network, slow layers under fast ones, soil, and networks 8 to 800 km
+  wide. Every pick at strength 0 was right to its rounding, and each `rms_ms` agreed. None of the
+  11,154 events relocated with S had a better fit or a rival.
+- 7,200 events with the stations reversed, or the study moved 9,000 km: the same picks and statuses,
+  and answers within 100 m. Splitting a layer in two of one velocity changed no pick, but the search
+  then gave another result for 10 of them.
+- Two examples' networks at 161 depths with no lumps: no search failed, and the worst error was 254 m.
+- 5,000 stations, 400 layers, 10,201 events, 81 plots, and 1,000 overlapping lumps in 20 layers: each
+  took under 17 s. One core gives the same bytes as four.
+- 40 odd station, layer, range and grid lines and options, and maps of one, two and four plots, by eye.
