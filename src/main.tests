@@ -595,3 +595,37 @@ test "--placed-only needs a lump line, though it may come to nothing" with scena
       == listing_of(five_stations, "--strength 0")
   })
 }
+
+const small_network = """
+  floor 4
+  layer 0 6
+  station A 0 0
+  station B 10 1
+  station C 3 9
+  station D -8 6
+  station E -7 -7
+  station F 4 -9
+  grid depth 5
+
+  """
+
+// A place 15 km beyond the best fit is as good, but for rounding.
+test "an event that lumps pull far from a small network is ambiguous" with scenarios {
+  with_tool(() => {
+    (_, rows) = listing_of(small_network + "grid east 70\ngrid north -20", "--strength 5 --seed 5")
+    expect rows == "1,70.000,-20.000,5.000,6,ambiguous location,,,,,,"
+  })
+}
+
+test "with no lumps, an event outside a network is ambiguous once it's far enough" with scenarios {
+  with_tool(() => {
+    (rows, picks) = rows_and_picks(small_network + "grid east -20 80 2\ngrid north -40")
+    expect picks
+      == "1,E,5970 1,F,6587 1,A,7500 1,D,7967 1,B,8508 1,C,9060 "
+        + "2,B,13546 2,F,13705 2,A,14930 2,C,15234 2,E,15530 2,D,16571"
+    expect rows == [
+      "1,-20.000,-40.000,5.000,6,relocated,-0.004,-0.014,0.024,0.015,-3,0",
+      "2,80.000,-40.000,5.000,6,ambiguous location,,,,,,",
+    ]
+  })
+}
