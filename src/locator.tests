@@ -1,8 +1,9 @@
+import random
 import ./arrivals { Network, Pick }
 import ./crust { Crust, Strength }
 import ./samples {
-  Trial, at, continent, continent_s, drawn_s_trial, drawn_trial, half_space, layered, lumpy,
-  network_of, regional, rms_at,
+  Trial, at, continent, continent_s, drawn_s_trial, drawn_trial, from_outside, half_space, layered,
+  lumpy, network_of, regional, rms_at,
 }
 import ./waves { p_only }
 
@@ -224,6 +225,60 @@ test is_rival {
   1.0, 0.99  => true
   50.0, 1.01 => false
   0.99, 0.0  => false
+}
+
+// The least rms that a blind search finds a kilometre from `centre`. It tries directions at random,
+// ever nearer to the best so far, and shares no code with the locator's search.
+fn least_rms_around(trial: Trial, picks: Picks, centre: Point) -> F64 {
+  models = trial.models()
+  var rng = random.new(1), best = at(0.0, 0.0, 0.0), least = F64.infinity()
+  for i in 0..2000 {
+    nudge = at(rng.float() - 0.5, rng.float() - 0.5, rng.float() - 0.5) * (8.0 * 0.995.powi(i))
+    direction = (best + nudge) / (best + nudge).dot(best + nudge).sqrt()
+    if centre.depth + direction.depth < 0.0 { continue }
+    rms = rms_at(models, trial.network, picks, centre + direction)
+    if rms < least {
+      best = direction
+      least = rms
+    }
+  }
+
+  least
+}
+
+// Expects that, if the event is relocated, every place a kilometre from its answer fits worse by
+// more than rounding. Returns whether it was.
+fn expect_no_rival_around(trial: Trial) -> Bool {
+  picks = arrivals.record(trial.crusts, trial.network, trial.truth)
+  :located(found, rms) = locate(trial.models(), trial.network.stations, picks) else return false
+  expect least_rms_around(trial, picks, found.point) > rms.hypot(0.0005)
+  true
+}
+
+test "in a drawn study, no place a kilometre from an answer fits as well" (
+  seed: u32,
+  strength: Strength,
+) {
+  trial = each(drawn_trial(seed, strength), drawn_s_trial(seed, strength, strength))
+  _ = expect_no_rival_around(trial)
+}
+
+// The count shows that the locator doesn't just refuse every event out there.
+test "outside a network, no place a kilometre from an answer fits as well" {
+  set_time_limit(120s)
+  (strength, has_s) = (crust.Percent(each(0, 5)), each(false, true))
+  var relocated_count = 0
+  for seed in 0..50 {
+    trial = if has_s {
+      drawn_s_trial(seed, strength, strength)
+    } else {
+      drawn_trial(seed, strength)
+    }
+
+    if expect_no_rival_around(from_outside(trial, seed)) { relocated_count += 1 }
+  }
+
+  expect relocated_count >= 20
 }
 
 test "the origin time is found, and not assumed" {

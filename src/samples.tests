@@ -126,6 +126,19 @@ pub fn drawn_s_trial(seed: Int, strength: Strength, s_strength: Strength) -> Tri
   trial
 }
 
+// The same study with its network shrunk to under 40 km wide, and its event up to 100 km each way.
+pub fn from_outside(take trial: Trial, seed: Int) -> Trial {
+  var rng = random.new(seed + 1)
+  for edit station in trial.network.stations {
+    station.east /= 3.0
+    station.north /= 3.0
+  }
+
+  trial.truth.east = F64(rng.between(-100, 100))
+  trial.truth.north = F64(rng.between(-100, 100))
+  trial
+}
+
 // The residuals' root mean square at a place, with the origin time that suits it best.
 // It's kept apart from the locator's own, so that one slip can't change both.
 pub fn rms_at(models: ByWave<Model>, network: Network, picks: Picks, place: Point) -> F64 {
