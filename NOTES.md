@@ -26,6 +26,8 @@
 13. The order of the `lump` lines makes no difference.
 14. Placed lumps add exactly: two of 30 in one place act as one of 60, and 50 cancels -50.
 15. Picks are as accurate through placed lumps as through random ones, however small a lump is.
+16. An event is ambiguous whenever the fit stays as good, but for rounding, from its answer out to a
+    kilometre, in any direction.
 
 ## Other rules
 - The ground is flat, the last layer has no bottom, and a depth on a boundary is in the layer below.
@@ -37,7 +39,8 @@
 - The study and the options are checked in full before `--p-only` or `--placed-only` leaves anything
   out. So `--p-only --s-strength 5` is refused for a study with no S, as is `--placed-only
   --lump-size 0`.
-- The search isn't sure to find the best fit, and needn't be longer for P alone.
+- The search isn't sure to find the best fit, or a rival in a quite separate place. If a place a
+  kilometre from its answer turns out to fit better, the event is ambiguous.
 - Outputs for P alone may change to mend a wrong answer. One is known, and awaits a ticket: the
   mirror image under a short line of stations, which README.md describes. It can break the 100 m of
   rule 5. Events with an S pick have the mend, which is one condition in `Search.contenders`.

@@ -2,8 +2,9 @@
 // the true location or of the origin time.
 import ./arrivals { Picks, Station }
 import ./geiger { DepthRule, Fit, Hypocentre, Reading }
-import ./model { Model, Point }
+import ./model { Model, Point, golden_angle }
 import ./rays
+import ./sphere { Sphere }
 import ./waves { ByWave }
 
 pub table Failure  | reason: Str {
@@ -85,8 +86,6 @@ fn Search.try_start(edit self, start: Hypocentre) {
 fn spiral_starts(stations: Size) -> Int {
   if stations <= least_picks + 1 { 128 } else { 32 }
 }
-
-const golden_angle = 137.5.to_radians()
 
 // The starts wind out from the first station to hear the event, to twice as far as the farthest, so
 // that they also find events outside the network.
@@ -176,11 +175,12 @@ fn Search.probe_mirrors(edit self) {
   }
 }
 
+// The most that rounding the picks can add to the misfit of a place that would fit them exactly.
+fn Search.margin(self) -> F64 { F64(@readings.size) * pick_rounding * pick_rounding }
+
 // The places that fit so nearly as well as `best` that rounding the picks could decide between
 // them.
 fn Search.contenders(self, best: Fit) -> List<Point> {
-  margin = F64(@readings.size) * pick_rounding * pick_rounding
-
   // The first fit at a place stands for all the others there. S can pin an event down to just two
   // mirror images, which only look like twins if each is given by its best fit.
   var fits = copy @fits
@@ -189,7 +189,7 @@ fn Search.contenders(self, best: Fit) -> List<Point> {
   var places = List<Point>()
   for fit in fits {
     place = fit.hypocentre.point
-    if fit.misfit <= best.misfit + margin
+    if fit.misfit <= best.misfit + @margin()
         and places.all(other => other.distance_to(place) >= same_km) {
       places.push(place)
     }
@@ -211,6 +211,21 @@ fn residuals_at(models: ByWave<Model>, readings: [Reading], place: Point) -> Lis
 
   origin = origins.sum() / F64(origins.size)
   origins.map(time => time - origin)
+}
+
+fn misfit_at(models: ByWave<Model>, readings: [Reading], place: Point) -> F64 {
+  residuals_at(models, readings, place).sum(time => time * time)
+}
+
+// Every descent runs to the bottom of its valley, and so leaves no rival on the slopes, however
+// gentle they are. But a valley that stays low for a kilometre has to cross this sphere.
+fn Search.has_long_valley(self, best: Fit) -> Bool {
+  limit = best.misfit + @margin()
+  around = Sphere { centre: best.hypocentre.point, radius: distinct_km }
+
+  // Large residuals make steep creases, which can hide a deeper hollow.
+  close_call = 100.0 * @margin() + 0.02 * best.misfit
+  around.has_low_place(close_call, place => misfit_at(@models, @readings, place) - limit)
 }
 
 // Whether two of the contenders give the same times, so that not even exact picks could decide
@@ -248,7 +263,10 @@ fn best_outcome(models: ByWave<Model>, readings: [Reading]) -> Outcome {
 
   best = search.best()
   if not best.is_settled { return :failed(:no_convergence) }
-  if search.has_rival(best) or search.has_twins(best) { return :failed(:ambiguous) }
+  if search.has_rival(best) or search.has_twins(best) or search.has_long_valley(best) {
+    return :failed(:ambiguous)
+  }
+
   :located(best.hypocentre, (best.misfit / F64(readings.size)).sqrt())
 }
 
@@ -262,8 +280,7 @@ fn readings_of(stations: [Station], picks: Picks) -> List<Reading> {
 
 // The root mean square of the residuals at a place, with the origin time that suits it best.
 pub fn rms_of_place(models: ByWave<Model>, stations: [Station], picks: Picks, place: Point) -> F64 {
-  residuals = residuals_at(models, readings_of(stations, picks), place)
-  (residuals.sum(time => time * time) / F64(residuals.size)).sqrt()
+  (misfit_at(models, readings_of(stations, picks), place) / F64(picks.list.size)).sqrt()
 }
 
 pub fn locate(models: ByWave<Model>, stations: [Station], picks: Picks) -> Outcome {

@@ -19,6 +19,14 @@ pub data Point { east: F64, north: F64, depth: F64 }
 
 pub Point is vector
 
+// A level step of one kilometre. `angle` is in radians, anticlockwise from east.
+pub fn Point.level(angle: F64) -> Point {
+  Point { east: angle.cos(), north: angle.sin(), depth: 0.0 }
+}
+
+// Turning by this again and again spreads directions evenly, however many there are.
+pub const golden_angle = 137.5.to_radians()
+
 pub fn Point.dot(self, other: Point) -> F64 {
   @east * other.east + @north * other.north + @depth * other.depth
 }
