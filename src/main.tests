@@ -629,3 +629,40 @@ test "with no lumps, an event outside a network is ambiguous once it's far enoug
     ]
   })
 }
+
+test "with no lumps, an event beside a short line of stations is ambiguous" with scenarios {
+  with_tool(() => {
+    var text = "floor 1\nlayer 0 4.5\nlayer 0.3 5.2\nlayer 3 5.9\n"
+    for index, east in [0.99, 0.78, 0.09, 0.05, 0.07, 0.82, -0.87, 0.29] {
+      text.add("station S{index} {east} 0\n")
+    }
+
+    (rows, _) = rows_and_picks(text + "grid east -0.5\ngrid north 0.4\ngrid depth 0.2")
+    expect rows == ["1,-0.500,0.400,0.200,8,ambiguous location,,,,,,"]
+  })
+}
+
+// The best fit and its mirror image are 814 m apart.
+test "an event that lumps pull near to a long line of stations is ambiguous" with scenarios {
+  with_tool(() => {
+    text = """
+      floor 2
+      layer 0 4.5
+      layer 3 5.9
+      layer 16 6.6
+      layer 32 8
+      station S0 38.559 51.412
+      station S1 1.0266 1.3688
+      station S2 26.4738 35.2984
+      station S3 11.3814 15.1752
+      station S4 46.0524 61.4032
+      station S5 56.6472 75.5296
+      grid east 50
+      grid north 50
+      grid depth 10
+      lump 50 25 0 50 -100
+      """
+    (_, rows) = listing_of(text, "--strength 10 --lump-size 100")
+    expect rows == "1,50.000,50.000,10.000,6,ambiguous location,,,,,,"
+  })
+}
