@@ -111,6 +111,59 @@ test "an answer in a drawn study has the rms that it says, and fits as well as t
   }
 }
 
+// A drawn study that's shrunk by `scale`, with its stations on a line through the origin, and its
+// event up to 400 m to one side. `along` is a kilometre of that line.
+fn beside_a_line(drawn: Trial, scale: F64, along: Point) -> Trial {
+  var trial = copy drawn
+  trial.crusts = drawn.crusts.map(crust => Crust {
+    ..crust,
+    model: samples.with_depths_scaled(crust.model, scale),
+  })
+
+  for edit station in trial.network.stations {
+    station.north = station.east * scale * along.north
+    station.east = station.east * scale * along.east
+  }
+
+  aside = at(-along.north, along.east, 0.0) * (drawn.truth.north / 225.0)
+  trial.truth = Point {
+    ..along * (drawn.truth.east * scale) + aside,
+    depth: drawn.truth.depth * scale,
+  }
+
+  trial
+}
+
+// A place that's 50 m from the line is 100 m from its image. Lumps give the true location's image
+// other times, so that only counts without them. Returns whether the event was relocated.
+fn expect_no_side_chosen(seed: Int, strength: crust.Strength, has_s: Bool) -> Bool {
+  drawn = if has_s { drawn_s_trial(seed, strength, strength) } else { drawn_trial(seed, strength) }
+  along = [at(1.0, 0.0, 0.0), at(0.0, 1.0, 0.0), at(0.6, -0.8, 0.0)][seed % 3]
+  trial = beside_a_line(drawn, [0.02, 1.0][seed % 2], along)
+  :located(found, _) = run_trial(trial).outcome else return false
+  aside = at(-along.north, along.east, 0.0)
+  expect found.point.dot(aside).abs() < 0.05
+  if strength == 0 { expect trial.truth.dot(aside).abs() < 0.05 }
+  true
+}
+
+test "no event is relocated 100 m or more from its mirror image" (seed: u32) {
+  _ = expect_no_side_chosen(seed, crust.Percent(each(0, 5)), each(false, true))
+}
+
+// In the last four studies, the search comes within a metre of the image before it gets right to
+// it. The count shows that an answer on the line itself is still given.
+test "long and short lines of stations only relocate events that have no mirror image" {
+  set_time_limit(120s)
+  (strength, has_s) = (crust.Percent(each(0, 5)), each(false, true))
+  var relocated_count = 0
+  for seed in List.filled_by(40, i => i) + [206, 240, 1090, 1242] {
+    if expect_no_side_chosen(seed, strength, has_s) { relocated_count += 1 }
+  }
+
+  if strength > 0 { expect relocated_count > 0 }
+}
+
 // The tests above would pass if every event failed, or if the search had got much worse.
 test "in drawn studies, the search needs no correcting, and relocates most events" {
   set_time_limit(120s)

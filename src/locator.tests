@@ -40,15 +40,7 @@ test "with no lumps, no event is put in the wrong place" (east: i8, north: i8, d
 
 // A drawn study that's stretched along each axis, with times that aren't rounded.
 fn exact_study(trial: Trial, stretch: Point) -> (ByWave<Model>, List<Reading>, Point) {
-  models = trial.models().map(plain => {
-    layered(
-      plain.layers.map(layer => (layer.top * stretch.depth, layer.velocity)),
-      plain.floor,
-    ) catch e {
-      panic("{e.message}")
-    }
-  })
-
+  models = trial.models().map(plain => samples.with_depths_scaled(plain, stretch.depth))
   truth = at(
     trial.truth.east * stretch.east,
     trial.truth.north * stretch.east,

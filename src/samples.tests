@@ -14,6 +14,12 @@ pub fn layered(layers: [(Depth, RockVelocity)], floor: RockVelocity = 1) -> Mode
   Model(layers.map(((top, velocity)) => Layer { top, velocity }), floor)
 }
 
+pub fn with_depths_scaled(model: Model, scale: F64) -> Model {
+  layered(model.layers.map(layer => (layer.top * scale, layer.velocity)), model.floor) catch e {
+    panic("{e.message}")
+  }
+}
+
 pub fn half_space() -> Model { layered([(0.0, 5)]) }
 
 // Sediments, an upper and a lower crust, and the mantle.
