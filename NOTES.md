@@ -1,6 +1,10 @@
 # Notes
 
 ## Open questions about the spec
+- **Whose mirror image makes an event ambiguous?** The answer's always does. The true location's only
+  does if that fits the picks as well, as it always does with no lumps. So an event beside a line of
+  stations that lumps pull right onto the line is still `relocated`: its answer has no image, and
+  the error is the lumps' work.
 - **Should lumps that add up to more than the strength be held at it?** The ticket says that lumps
   add, but SPEC.md keeps every velocity within the strength, and that comes first. So the random and
   placed lumps are all added, and then the total is held to the strength: two of 80 in one place are
@@ -28,6 +32,7 @@
 15. Picks are as accurate through placed lumps as through random ones, however small a lump is.
 16. An event is ambiguous whenever the fit stays as good, but for rounding, from its answer out to a
     kilometre, in any direction.
+17. No event is relocated when its mirror image, 100 m or more away, gives the same times.
 
 ## Other rules
 - The ground is flat, the last layer has no bottom, and a depth on a boundary is in the layer below.
@@ -41,9 +46,6 @@
   --lump-size 0`.
 - The search isn't sure to find the best fit, or a rival in a quite separate place. If a place a
   kilometre from its answer turns out to fit better, the event is ambiguous.
-- Outputs for P alone may change to mend a wrong answer. One is known, and awaits a ticket: the
-  mirror image under a short line of stations, which README.md describes. It can break the 100 m of
-  rule 5. Events with an S pick have the mend, which is one condition in `Search.contenders`.
 - The limits for an ambiguous location are 1 km and 100 m, whatever the network's size.
 - A study's size isn't limited.
 - An event with no S picks is located just as it would be with `--p-only`.

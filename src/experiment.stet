@@ -20,20 +20,22 @@ fn is_as_good(rms: F64, other: F64) -> Bool {
 }
 
 // An answer fits its picks as well as the true location does, but for their rounding. If the true
-// location fits them to half a millisecond, as it does with no lumps, it's within a kilometre.
-spec fn is_fair(rms: F64, true_rms: F64, error_km: F64) -> Bool {
+// location fits them to half a millisecond, as it does with no lumps, it's within a kilometre, and
+// has no mirror image that gives the same times.
+spec fn is_fair(rms: F64, true_rms: F64, error_km: F64, is_mirrored: Bool) -> Bool {
   rounding = 0.0005 * 0.0005
   rms * rms <= true_rms * true_rms + rounding
-    and (if true_rms * true_rms <= rounding { error_km < 1.0 })
+    and (if true_rms * true_rms <= rounding { error_km < 1.0 and not is_mirrored })
 }
 
 // No search is sure to find every valley in the misfit, and a miss would pass for the lumps' work.
 // So the true location gets to object to an answer, though it never supplies one.
-fn objection(rms: F64, true_rms: F64, error_km: F64) -> Failure? {
-  claim if result is none { is_fair(rms, true_rms, error_km) }
+fn objection(rms: F64, true_rms: F64, error_km: F64, is_mirrored: Bool) -> Failure? {
+  claim if result is none { is_fair(rms, true_rms, error_km, is_mirrored) }
 
   if not is_as_good(rms, true_rms) { return :missed_best_fit }
-  if error_km < distinct_km or not is_as_good(true_rms, rms) { none } else { :ambiguous }
+  if not is_as_good(true_rms, rms) { return none }
+  if error_km < distinct_km and not is_mirrored { none } else { :ambiguous }
 }
 
 fn relocate(crusts: ByWave<Crust>, models: ByWave<Model>, network: Network, truth: Point) -> Event {
@@ -41,7 +43,8 @@ fn relocate(crusts: ByWave<Crust>, models: ByWave<Model>, network: Network, trut
   var outcome = locator.locate(models, network.stations, picks)
   if outcome is :located(found, rms) {
     true_rms = locator.rms_of_place(models, network.stations, picks, truth)
-    if objection(rms, true_rms, found.point.distance_to(truth)) is some(failure) {
+    is_mirrored = locator.has_mirror_twin(models, network.stations, picks, truth)
+    if objection(rms, true_rms, found.point.distance_to(truth), is_mirrored) is some(failure) {
       outcome = :failed(failure)
     }
   }
@@ -81,7 +84,9 @@ pub fn run(crusts: ByWave<Crust>, network: Network, truths: [Point]) -> List<Eve
     if event.outcome is :located(found, rms) {
       true_rms =
         locator.rms_of_place(plain_models(crusts), network.stations, event.picks, event.truth)
-      is_fair(rms, true_rms, found.point.distance_to(event.truth))
+      is_mirrored =
+        locator.has_mirror_twin(plain_models(crusts), network.stations, event.picks, event.truth)
+      is_fair(rms, true_rms, found.point.distance_to(event.truth), is_mirrored)
     }
   }
 

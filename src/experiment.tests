@@ -29,17 +29,20 @@ test "an event that fails doesn't affect the others" {
   expect events[1] == run(p_only(lumpy(continent(), 5)), network, [inside])[0]
 }
 
-// The answer's rms and the true location's, in seconds, and how far apart they are.
+// The answer's rms and the true location's, in seconds, how far apart they are, and whether the
+// true location has a mirror image.
 test objection {
-  0.008, 0.013, 9.0  => none
-  0.027, 0.013, 9.0  => :missed_best_fit
-  0.027, 0.013, 0.1  => :missed_best_fit
-  0.00049, 0.0, 0.1  => none
-  0.00051, 0.0, 0.1  => :missed_best_fit
-  0.0, 0.0005, 0.999 => none
-  0.0, 0.0005, 1.0   => :ambiguous
-  0.0, 0.00051, 9.0  => none
-  0.013, 0.013, 9.0  => :ambiguous
+  0.008, 0.013, 9.0, false  => none
+  0.027, 0.013, 9.0, false  => :missed_best_fit
+  0.027, 0.013, 0.1, false  => :missed_best_fit
+  0.00049, 0.0, 0.1, false  => none
+  0.00051, 0.0, 0.1, false  => :missed_best_fit
+  0.0, 0.0005, 0.999, false => none
+  0.0, 0.0005, 1.0, false   => :ambiguous
+  0.0, 0.00051, 9.0, false  => none
+  0.013, 0.013, 9.0, false  => :ambiguous
+  0.0, 0.0005, 0.06, true   => :ambiguous
+  0.0, 0.00051, 0.06, true  => none
 }
 
 fn run_trial(trial: Trial) -> Event { run(trial.crusts, trial.network, [trial.truth])[0] }

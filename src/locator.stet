@@ -2,7 +2,7 @@
 // the true location or of the origin time.
 import ./arrivals { Picks, Station }
 import ./geiger { DepthRule, Fit, Hypocentre, Reading }
-import ./model { Model, Point, golden_angle }
+import ./model { Model, Point, golden_angle, to_micrometre }
 import ./rays
 import ./sphere { Sphere }
 import ./waves { ByWave }
@@ -36,6 +36,22 @@ const same_km = 0.001
 // The most that rounding to a whole millisecond changes a pick, in seconds.
 pub const pick_rounding = 0.0005
 
+// The farthest from the first station to hear the event.
+fn farthest_station(readings: [Reading]) -> Point {
+  first = readings[0].station
+  readings.max_by(reading => reading.station.distance_across(first))?.station
+    else panic("there's a first reading")
+}
+
+// A level step of one kilometre across the line from the first station to the farthest. There's
+// none if they're all in one place.
+fn across_line(readings: [Reading]) -> Point? {
+  line = farthest_station(readings) - readings[0].station
+  length = line.east.hypot(line.north)
+  if length == 0.0 { return none }
+  Point { east: -line.north, north: line.east, depth: 0.0 } / length
+}
+
 // Every fit that has been tried. Layers give the misfit several valleys, and creases at which a
 // descent can stall, so one descent isn't enough.
 type Search { models: read ByWave<Model>, readings: [Reading], fits: List<Fit> = [] }
@@ -44,13 +60,6 @@ fn Search.has_s(self) -> Bool { @readings.any(reading => reading.wave is :s) }
 
 fn Search.best(self) -> Fit {
   @fits.min_by(fit => fit.misfit) else panic("a search begins with a descent")
-}
-
-// The farthest from the first station to hear the event.
-fn Search.farthest_station(self) -> Point {
-  first = @readings[0].station
-  @readings.max_by(reading => reading.station.distance_across(first))?.station
-    else panic("there's a first reading")
 }
 
 fn Search.descend_from(edit self, start: Hypocentre, depth_rule: DepthRule) -> Fit {
@@ -91,7 +100,7 @@ fn spiral_starts(stations: Size) -> Int {
 // that they also find events outside the network.
 fn Search.try_spiral(edit self) {
   first = @readings[0]
-  aperture = @farthest_station().distance_across(first.station)
+  aperture = farthest_station(@readings).distance_across(first.station)
   starts = spiral_starts(@readings.count(reading => reading.wave is :p))
   for i in 0..starts {
     radius = 2.0 * max(aperture, distinct_km) * (F64(i + 1) / F64(starts)).powi(2)
@@ -157,10 +166,7 @@ fn Search.try_nearby_depths(edit self) {
 // again if one of them leads to a better fit.
 fn Search.probe_mirrors(edit self) {
   first = @readings[0].station
-  line = @farthest_station() - first
-  length = line.east.hypot(line.north)
-  if length == 0.0 { return }
-  sideways = Point { east: -line.north, north: line.east, depth: 0.0 } / length
+  sideways = across_line(@readings) else return
   for _ in 0..max_probes {
     before = @best()
     place = before.hypocentre.point
@@ -181,21 +187,7 @@ fn Search.margin(self) -> F64 { F64(@readings.size) * pick_rounding * pick_round
 // The places that fit so nearly as well as `best` that rounding the picks could decide between
 // them.
 fn Search.contenders(self, best: Fit) -> List<Point> {
-  // The first fit at a place stands for all the others there. S can pin an event down to just two
-  // mirror images, which only look like twins if each is given by its best fit.
-  var fits = copy @fits
-  if @has_s() { fits.sort_by(fit => fit.misfit) }
-
-  var places = List<Point>()
-  for fit in fits {
-    place = fit.hypocentre.point
-    if fit.misfit <= best.misfit + @margin()
-        and places.all(other => other.distance_to(place) >= same_km) {
-      places.push(place)
-    }
-  }
-
-  places
+  @fits.filter(fit => fit.misfit <= best.misfit + @margin()).map(fit => fit.hypocentre.point)
 }
 
 fn Search.has_rival(self, best: Fit) -> Bool {
@@ -232,16 +224,33 @@ fn Search.has_long_valley(self, best: Fit) -> Bool {
 // between them. The best fit needn't be one of the two, since rounding can favour a place nearby.
 fn Search.has_twins(self, best: Fit) -> Bool {
   places = @contenders(best)
+
+  // Usually they're all in one spot, and none need be timed.
+  if places.all(place => place.distance_to(best.hypocentre.point) < twin_km / 2.0) { return false }
   residuals = places.map(place => residuals_at(@models, @readings, place))
   for i in 0..places.size {
     for j in 0..i {
-      if places[i].distance_to(places[j]) >= twin_km and are_alike(residuals[i], residuals[j]) {
-        return true
-      }
+      if are_apart(places[i], places[j]) and are_alike(residuals[i], residuals[j]) { return true }
     }
   }
 
   false
+}
+
+// Whether a place's mirror image across the line of stations is its twin. The image is timed as it
+// is, since a descent from there can move on, and leave no twin among the fits.
+fn is_mirrored(models: ByWave<Model>, readings: [Reading], place: Point) -> Bool {
+  gap = Point { ..place - readings[0].station, depth: 0.0 }
+
+  // Stations in one place are on every line through it, and this takes the farthest image.
+  aside = across_line(readings).map(sideways => sideways * gap.dot(sideways)) else gap
+  image = place - aside * 2.0
+  are_apart(place, image)
+    and are_alike(residuals_at(models, readings, place), residuals_at(models, readings, image))
+}
+
+fn are_apart(place: Point, other: Point) -> Bool {
+  to_micrometre(place.distance_to(other)) >= twin_km
 }
 
 fn are_alike(times: [F64], others: [F64]) -> Bool {
@@ -263,10 +272,11 @@ fn best_outcome(models: ByWave<Model>, readings: [Reading]) -> Outcome {
 
   best = search.best()
   if not best.is_settled { return :failed(:no_convergence) }
-  if search.has_rival(best) or search.has_twins(best) or search.has_long_valley(best) {
-    return :failed(:ambiguous)
-  }
-
+  is_ambiguous = search.has_rival(best)
+    or is_mirrored(models, readings, best.hypocentre.point)
+    or search.has_twins(best)
+    or search.has_long_valley(best)
+  if is_ambiguous { return :failed(:ambiguous) }
   :located(best.hypocentre, (best.misfit / F64(readings.size)).sqrt())
 }
 
@@ -283,8 +293,21 @@ pub fn rms_of_place(models: ByWave<Model>, stations: [Station], picks: Picks, pl
   (misfit_at(models, readings_of(stations, picks), place) / F64(picks.list.size)).sqrt()
 }
 
+// Whether a place has a mirror image, 100 m or more away, that gives the same times.
+pub fn has_mirror_twin(
+  models: ByWave<Model>,
+  stations: [Station],
+  picks: Picks,
+  place: Point,
+) -> Bool {
+  is_mirrored(models, readings_of(stations, picks), place)
+}
+
 pub fn locate(models: ByWave<Model>, stations: [Station], picks: Picks) -> Outcome {
   claim (result is :failed(:too_few_stations)) == (picks.list.size < 4 or picks.count(:p) < 3)
+  claim if result is :located(found, _) {
+    not has_mirror_twin(models, stations, picks, found.point)
+  }
 
   // Every station that picks anything has one P pick.
   if picks.list.size < least_picks or picks.count(:p) < least_stations {

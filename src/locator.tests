@@ -343,6 +343,29 @@ test "a short line of stations leaves the location ambiguous, as a long one does
     == :failed(:ambiguous)
 }
 
+// Whether a place is mirrored by stations at (-3, 7), (0, 11), and `third`.
+fn is_mirrored_with(third: Point, place: Point) -> Bool {
+  stations = [at(-3.0, 7.0, 0.0), at(0.0, 11.0, 0.0), third]
+  is_mirrored(
+    p_only(continent()),
+    stations.map(station => Reading { station, wave: :p, seconds: 0.0 }),
+    place,
+  )
+}
+
+test is_mirrored_with {
+  at(6.0, 19.0, 0.0), at(20.0, 0.0, 5.0)       => true
+  at(6.0, 19.0, 0.0), at(0.04, 10.97, 5.0)     => true
+  at(6.0, 19.0, 0.0), at(0.0392, 10.9706, 5.0) => false
+  at(6.0, 19.1, 0.0), at(20.0, 0.0, 5.0)       => false
+}
+
+test "stations in one place mirror a place that's 50 m from them" {
+  readings = List.filled(4, Reading { station: at(1.0, 1.0, 0.0), wave: :p, seconds: 0.0 })
+  expect is_mirrored(p_only(half_space()), readings, at(1.03, 1.04, 2.0))
+  expect not is_mirrored(p_only(half_space()), readings, at(1.03, 1.039, 2.0))
+}
+
 // Whatever the lumps do, a mirror image across the line fits just as well. In study 1091, the
 // image leads on to a better fit, whose own image has to be tried in turn.
 test "a line of stations never chooses a side" {
