@@ -47,7 +47,7 @@
 - The search isn't sure to find the best fit, or a rival in a quite separate place. If a place a
   kilometre from its answer turns out to fit better, the event is ambiguous.
 - The limits for an ambiguous location are 1 km and 100 m, whatever the network's size.
-- A study's size isn't limited.
+- A study's size isn't limited. Placed lumps far from the rays and the view cost next to nothing.
 - An event with no S picks is located just as it would be with `--p-only`.
 - Depths are read to the micrometre.
 - The grid's steps, and distances that are compared with a range, are rounded to the micrometre.

@@ -24,7 +24,8 @@ if too shallow, red if too deep.
 It exits with 2 for bad input and 3 if an output can't be written. A failed event is a result, and
 not an error. With ten stations and four layers, four cores do about 1,000 events a second. With 20
 layers it's about 120, and with 80 it's about 15. Twice the picks take about twice as long. A
-thousand placed lumps add about 2 seconds for each plot.
+placed lump only costs time where a ray or a plot meets it, so a checkerboard of 15,000 under nine
+plots adds about half a second.
 
 ## One lump
 examples/lump.study places one slow lump, 25 km in radius, under the south-east of ten stations.

@@ -71,7 +71,7 @@ fn seconds_among(crust: Crust, near: [PlacedLump], layer: Size, from: Point, to:
 fn seconds_along(crust: Crust, layer: Size, from: Point, to: Point) -> F64 {
   length = from.distance_to(to)
   steps = crust.lumps.random.map(random => (length / random.size * steps_per_lump).ceil()) else 1.0
-  near = crust.lumps.placed.filter(lump => lump.meets(from, to))
+  near = crust.lumps.placed.meeting(from, to)
   var seconds = 0.0
   for step in 0..(steps.to_int() else panic("a leg has a finite length")) {
     if not near.is_empty() {

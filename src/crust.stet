@@ -1,5 +1,6 @@
 // The crust as it really is: the layered model, with smooth lumps that the locator isn't told of.
 import extra/perlin
+import ./clusters { PlacedLumps }
 import ./model { Model, Point, RockVelocity, Velocity }
 
 pub type Percent = Decimal(2)
@@ -13,7 +14,7 @@ pub data RandomLumps { size: LumpSize, seed: u64 }
 // At its centre, it changes a velocity by `share` percent of the strength.
 pub data PlacedLump { centre: Point, radius: LumpSize, share: Percent }
 
-pub data Lumps { strength: Strength, random: RandomLumps?, placed: List<PlacedLump> = [] }
+pub data Lumps { strength: Strength, random: RandomLumps?, placed: PlacedLumps = PlacedLumps([]) }
 pub data Crust { model: Model, lumps: Lumps }
 
 // How far a place is toward the slowest or the fastest that the strength allows, in millionths.
@@ -43,8 +44,7 @@ fn PlacedLump.weight_at(self, point: Point) -> Swing {
 
 // Whether any of a straight line is inside the lump.
 pub fn PlacedLump.meets(self, from: Point, to: Point) -> Bool {
-  gap = @centre.nearest_on_line(from, to) - @centre
-  gap.dot(gap) < @radius * @radius
+  @centre.is_near_line(from, to, @radius)
 }
 
 // In ten-thousandths of a Swing. It's a whole number, so lumps add exactly, and in any order.
@@ -110,7 +110,8 @@ fn perturb(plain: RockVelocity, floor: RockVelocity, strength: Strength, swing: 
   max(Velocity.units(plain.units + largest_change * swing / full_swing), floor)
 }
 
-// The caller names the layer, since a head wave runs along a boundary, in the layer below it.
+// The caller names the layer, since a head wave runs along a boundary, in the layer below it. This
+// asks every placed lump, so rays and plots find those that are near, and call `velocity_among`.
 pub fn Crust.velocity_at(self, layer: Size, point: Point) -> Velocity {
   require layer < @model.layers.size
   claim is_within(result, @model.layers[layer].velocity, @lumps.strength)
@@ -120,7 +121,7 @@ pub fn Crust.velocity_at(self, layer: Size, point: Point) -> Velocity {
   claim result > 0
   claim if @lumps.strength == 0 { result == @model.layers[layer].velocity }
 
-  @velocity_among(@lumps.placed, layer, point)
+  @velocity_among(@lumps.placed.list, layer, point)
 }
 
 // The same, for a caller that knows that the place is outside every placed lump but those `near`.
@@ -146,8 +147,8 @@ spec fn differ_by(crust: Crust, lumps: [PlacedLump], other: Crust, others: [Plac
     and crust.lumps.strength == other.lumps.strength
     and identical(crust.lumps.random, other.lumps.random)
     and every point: Point {
-      pull_of(crust.lumps.placed, point) == pull_of(lumps, point)
-        and pull_of(other.lumps.placed, point) == pull_of(others, point)
+      pull_of(crust.lumps.placed.list, point) == pull_of(lumps, point)
+        and pull_of(other.lumps.placed.list, point) == pull_of(others, point)
     }
 }
 
@@ -172,7 +173,7 @@ pub proof fn lump_ends_at_its_radius(
     this == that
   }
 
-  prove pull_of(crust.lumps.placed, point) == pull_of(other.lumps.placed, point)
+  prove pull_of(crust.lumps.placed.list, point) == pull_of(other.lumps.placed.list, point)
 }
 
 // The order of the lumps changes no velocity.

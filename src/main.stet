@@ -2,6 +2,7 @@
 import cli
 import io
 import system
+import ./clusters { PlacedLumps }
 import ./crust { Crust, LumpSize, Lumps, RandomLumps, Strength }
 import ./experiment
 import ./map
@@ -83,7 +84,12 @@ fn crusts_for(given: Study, options: Options) -> ByWave<Crust> {
     RandomLumps { size: options.lump_size, seed: options.seed }
   }
 
-  lumps = Lumps { strength: options.strength, random, placed: crust.combine(given.lumps) }
+  lumps = Lumps {
+    strength: options.strength,
+    random,
+    placed: PlacedLumps(crust.combine(given.lumps)),
+  }
+
   s_lumps = Lumps { ..lumps, strength: options.s_strength else options.strength }
   ByWave {
     p: Crust { model: models.p, lumps },
@@ -125,7 +131,7 @@ fn run(options: Options) {
   // They meet the study's placed lumps too.
   claim before experiment.run(crusts, _, _) {
     any read_study(_) returned loaded {
-      identical(crusts.p.lumps.placed, crust.combine(loaded.lumps))
+      identical(crusts.p.lumps.placed.list, crust.combine(loaded.lumps))
         and if crusts.s is some(s) { identical(s.lumps.placed, crusts.p.lumps.placed) }
     }
   }

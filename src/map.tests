@@ -38,7 +38,7 @@ fn lopsided_map(crusts: ByWave<Crust> = p_only(lumpy(half_space(), 0))) -> Canva
     models: crusts.map(crust => crust.model),
     network: network_of([(0.0, -80.0), (100.0, 20.0)]),
     grid: Grid { easts: [40.0], norths: [-20.0], depths: [7.0] },
-    lumps: crusts.p.lumps.placed,
+    lumps: crusts.p.lumps.placed.list,
   }
 
   draw(study, crusts, [relocated(at(40.0, -20.0, 7.0), at(60.0, -20.0, 8.5))], 1.0)

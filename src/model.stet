@@ -48,6 +48,34 @@ pub fn Point.nearest_on_line(self, from: Point, to: Point) -> Point {
   if along >= line.dot(line) { to } else { from + line * (along / line.dot(line)) }
 }
 
+// Whether any of that line is less than `km` away.
+pub fn Point.is_near_line(self, from: Point, to: Point, km: F64) -> Bool {
+  gap = @nearest_on_line(from, to) - self
+  gap.dot(gap) < km * km
+}
+
+// The least and the greatest corners of a box around the points.
+pub fn bounds(points: [Point]) -> (Point, Point) {
+  require not points.is_empty()
+
+  var low = points[0], high = low
+  for point in points {
+    low = Point {
+      east: min(low.east, point.east),
+      north: min(low.north, point.north),
+      depth: min(low.depth, point.depth),
+    }
+
+    high = Point {
+      east: max(high.east, point.east),
+      north: max(high.north, point.north),
+      depth: max(high.depth, point.depth),
+    }
+  }
+
+  (low, high)
+}
+
 pub data Layer { top: Depth, velocity: RockVelocity }
 
 pub fn Layer.speed(self) -> F64 { F64(@velocity) }

@@ -33,26 +33,10 @@ pub fn round_number(value: F64) -> F64 {
     else (10.0 * decade)
 }
 
-// The west, south, east and north edges of a box around the points.
-fn bounds(points: [Point]) -> (F64, F64, F64, F64) {
-  require not points.is_empty()
-
-  var west = points[0].east, south = points[0].north, east = west, north = south
-  for point in points {
-    west = min(west, point.east)
-    south = min(south, point.north)
-    east = max(east, point.east)
-    north = max(north, point.north)
-  }
-
-  (west, south, east, north)
-}
-
 // The centre and the width of a square around the points. It's never less than a kilometre wide.
 fn square_around(points: [Point]) -> (Point, F64) {
-  (west, south, east, north) = bounds(points)
-  centre = Point { east: (west + east) / 2.0, north: (south + north) / 2.0, depth: 0.0 }
-  (centre, max(max(east - west, north - south), 1.0))
+  (low, high) = model.bounds(points)
+  ((low + high) / 2.0, max(max(high.east - low.east, high.north - low.north), 1.0))
 }
 
 const least_full_colour = 0.5
@@ -95,6 +79,16 @@ pub fn Scales.spot(self, east: F64, north: F64) -> Spot {
   vec2((east - @west) / @span, 1.0 - (north - @south) / @span) * F64(@side)
 }
 
+// The place at the centre of a pixel.
+fn Scales.place(self, x: Int, y: Int, depth: F64) -> Point {
+  km_per_pixel = @span / F64(@side)
+  Point {
+    east: @west + (F64(x) + 0.5) * km_per_pixel,
+    north: @south + @span - (F64(y) + 0.5) * km_per_pixel,
+    depth,
+  }
+}
+
 // From blue for too shallow, through grey, to red for too deep, as `share` goes from -1 to 1.
 pub fn depth_colour(share: F64) -> Colour {
   strongest = if share < 0.0 { rgb(0.0, 105.0, 255.0) } else { rgb(240.0, 30.0, 15.0) }
@@ -107,17 +101,22 @@ pub fn lump_colour(share: F64) -> Colour {
   rgb(252.0, 252.0, 250.0).mix(strongest, share.abs())
 }
 
+// The placed lumps are found once for each run of so many pixels along a row.
+const run_pixels = 16
+
 fn shade_lumps(edit picture: Canvas, scales: Scales, crust: Crust, depth: F64) {
   if crust.lumps.strength == 0 { return }
   layer = crust.model.layer_at(depth)
   plain = crust.model.layers[layer].speed()
-  km_per_pixel = scales.span / F64(scales.side)
   for y in 0..scales.side {
-    for x in 0..scales.side {
-      east = scales.west + (F64(x) + 0.5) * km_per_pixel
-      north = scales.south + scales.span - (F64(y) + 0.5) * km_per_pixel
-      percent = 100.0 * (F64(crust.velocity_at(layer, Point { east, north, depth })) / plain - 1.0)
-      picture.set(x, y, lump_colour(percent / F64(crust.lumps.strength)))
+    for start in 0..scales.side by run_pixels {
+      end = min(start + run_pixels, scales.side)
+      near =
+        crust.lumps.placed.meeting(scales.place(start, y, depth), scales.place(end - 1, y, depth))
+      for x in start..end {
+        speed = F64(crust.velocity_among(near, layer, scales.place(x, y, depth)))
+        picture.set(x, y, lump_colour(100.0 * (speed / plain - 1.0) / F64(crust.lumps.strength)))
+      }
     }
   }
 }

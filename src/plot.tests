@@ -1,3 +1,4 @@
+import random
 import ./samples { at, continent, continent_s, failed, half_space, lumpy, relocated }
 import ./waves { p_only }
 
@@ -101,6 +102,23 @@ test "the shading has a placed lump where the plot's depth cuts it" {
   picture = draw(plain_scales, crusts, [], [], 20.0)
   expect picture.colour_at(70, 40).blue.is_near(lump_colour(-0.36 * 0.36).blue, 0.51)
   expect picture.colour_at(78, 40) != blank and picture.colour_at(82, 40) == blank
+}
+
+test "every pixel is shaded as asking every placed lump would shade it" (seed: u32) {
+  var rng = random.new(seed)
+  placed = List.filled_by(20, _ => {
+    centre = at(120.0 * rng.float() - 60.0, 120.0 * rng.float() - 60.0, 18.0 + 4.0 * rng.float())
+    samples.lump(centre, 50.0.pow(rng.float()), crust.Percent(rng.between(-100, 100)))
+  })
+
+  crust = samples.placed_only(half_space(), 8, placed)
+  picture = draw(plain_scales, p_only(crust), [], [], 20.0)
+  for y in 0..100 {
+    for x in 0..100 {
+      speed = F64(crust.velocity_at(0, at(F64(x) - 49.5, 49.5 - F64(y), 20.0)))
+      expect picture.colour_at(x, y).red.is_near(lump_colour((speed - 5.0) / 0.4).red, 0.51)
+    }
+  }
 }
 
 test "a p-only station is a hollow triangle, but only when S is in use" {

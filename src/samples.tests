@@ -2,6 +2,7 @@
 import random
 import ./arrivals { Network, Picks, Station }
 import ./canvas { Canvas }
+import ./clusters { PlacedLumps }
 import ./crust { Crust, LumpSize, Lumps, Percent, PlacedLump, RandomLumps, Strength }
 import ./experiment { Event }
 import ./geiger { Hypocentre }
@@ -45,11 +46,11 @@ pub fn lump(centre: Point, radius: LumpSize, share: Percent) -> PlacedLump {
 }
 
 pub fn placed_only(model: Model, strength: Strength, placed: [PlacedLump]) -> Crust {
-  Crust { model, lumps: Lumps { strength, random: none, placed } }
+  Crust { model, lumps: Lumps { strength, random: none, placed: PlacedLumps(placed) } }
 }
 
 pub fn with_placed(crust: Crust, placed: [PlacedLump]) -> Crust {
-  Crust { ..crust, lumps: Lumps { ..crust.lumps, placed } }
+  Crust { ..crust, lumps: Lumps { ..crust.lumps, placed: PlacedLumps(placed) } }
 }
 
 pub fn at(east: F64, north: F64, depth: F64) -> Point { Point { east, north, depth } }
