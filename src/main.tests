@@ -666,3 +666,38 @@ test "an event that lumps pull near to a long line of stations is ambiguous" wit
     expect rows == "1,50.000,50.000,10.000,6,ambiguous location,,,,,,"
   })
 }
+
+const mine_study = """
+  floor 2 1
+  layer 0 5.8 3.4
+  station A 0 0
+  station B 1 0.16
+  station C 0.32 0.96
+  station D -0.88 0.64
+  station E 0.4 -0.96
+  grid east 0.32
+  grid north -0.1
+  grid depth 0.6
+  lump 0.5 0 0.3 0.7 -100
+  """
+
+// The red, green and blue of a pixel, in a map that has one plot.
+fn pixel_of(ppm: [u8], x: Int, y: Int) -> List<u8> {
+  start = "P6\n936 1164\n255\n".size + 3 * (936 * y + x)
+  copy ppm[start..start + 3]
+}
+
+test "a mine's errors are summed up in metres, and coloured to suit its size" with scenarios {
+  with_tool(() => {
+    (result, picks, ppm) = outputs_of(mine_study, "--strength 8 --placed-only")
+    expect picks.lines()[1..].join(" ")
+      == "1,A,P,123 1,B,P,172 1,E,P,185 1,A,S,210 1,C,P,216 "
+        + "1,D,P,267 1,B,S,293 1,E,S,315 1,C,S,368 1,D,S,455"
+    expect result.stdout.lines()[1..]
+      == ["1,0.320,-0.100,0.600,10,5,relocated,-0.023,-0.013,0.033,0.026,2,1"]
+    expect result.stderr == "1 of 1 event relocated, median error 26 m across and 33 m in depth\n"
+
+    // The event is two thirds of the way from grey to red, on a scale of 50 m.
+    expect 180 <= pixel_of(ppm, 593, 597)[0] <= 185
+  })
+}
