@@ -161,3 +161,29 @@ expect full_colour_for(depth_errors([1.0, -3.0])) == 5.0
 expect full_colour_for(depth_errors(List.filled(20, 1.5) + [300.0])) == 2.0
 expect full_colour_for(depth_errors(List.filled(17, 1.5) + [4.0, 4.0, 4.0])) == 5.0
 expect [0.15, 1.0, 2.1, 70.0].map(value => round_number(value)) == [0.2, 1.0, 5.0, 100.0]
+
+type Metres = Int where 0 <= it <= 120_000
+
+// One station and one event set the width between them, along either axis. The event is too deep by
+// a hundredth of it.
+test "a study of any size fills its view, and shows a depth error of a hundredth of its width" (
+  drawn: Metres,
+  corner: i16,
+) {
+  metres = each(drawn, drawn / 100, 100, 250, 1000, 2000, 5000, 10_000, 20_000, 50_000)
+  (width, start) = (F64(metres) / 1000.0, F64(corner) / 10.0)
+  reach = each(at(width, -width / 2.0, 0.0), at(0.0, width, 0.0))
+  truth = at(start, start, 3.0) + reach
+  events = [relocated(truth, truth + at(0.0, 0.0, each(0.0, 0.99 * min(width / 100.0, 0.5))))]
+  scales = Scales([Station { name: "A", east: start, north: start }], events, 100, 1.0)
+  expect scales.span.is_near(1.12 * max(width, 0.1), 1e-9)
+
+  scale_metres = [10, 20, 50, 100, 200].first_where(round => 100 * round >= metres) else 500
+  expect scales.full_colour.is_near(F64(scale_metres) / 1000.0, 1e-12)
+}
+
+test "an arrow that widens the view doesn't change the colour scale" {
+  stations = [Station { name: "A", east: -1.0, north: 0.0 }]
+  scales = Scales(stations, [relocated(at(1.0, 0.0, 5.0), at(1.5, 0.0, 5.0))], 100, 1.0)
+  expect scales.span.is_near(2.8, 1e-9) and scales.full_colour == 0.02
+}

@@ -50,3 +50,17 @@ expect summary(events())
 
 expect summary(events()[1..2]) == "0 of 1 event relocated"
 expect summary(List.filled(1500, events()[0])).starts_with("1,500 of 1,500 events relocated")
+
+// The sum is in whole numbers, so it shares no rounding with the summary's.
+fn worded(metres: Int) -> Text {
+  if metres < 100 { return "{metres} m" }
+  hundredths = (metres + 5) / 10
+  "{hundredths / 100}.{(hundredths % 100).zero_pad(2)} km"
+}
+
+test "each median is in whole metres if it's under 0.1 km" (east: u8, down: u16) {
+  (across, deeper) = (each(Int(east), 99, 100), each(Int(down), 0, 99, 100))
+  found = at(F64(across) + 0.1, 0.0, F64(deeper) + 0.1) / 1000.0
+  expect summary([relocated(at(0.0, 0.0, 0.0), found)])
+    == "1 of 1 event relocated, median error {worded(across)} across and {worded(deeper)} in depth"
+}
