@@ -58,9 +58,12 @@
 - Every origin time is 0, though the locator isn't told so. Picks that tie are in the stations'
   order, whatever the wave.
 - An event is never relocated above the surface. One that would be is put at depth 0.
-- The map's colour scale is a round number that covers nine in ten depth errors, and at least 0.5 km.
-- The view grows to hold the arrows, but one that ends farther from the centre than the study is
-  wide may run off the edge.
+- A study's width is the greater of the east and north extents of its stations and true epicentres.
+- The map's colour scale is a round number that covers nine in ten depth errors. It's at least a
+  hundredth of the study's width, where that hundredth is held to between 0.01 and 0.5 km.
+- The view is at least 0.1 km wide. It grows to hold the arrows, but one that ends farther from the
+  centre than the study is wide may run off the edge.
 - An output that would overwrite the study is refused, as are picks that would overwrite the map, and
   either if it would overwrite the file that the table is printed to.
-- The line that sums up the errors goes to standard error.
+- The line that sums up the errors goes to standard error. There and in the map's heading, a median
+  that's under 0.1 km before it's rounded is in whole metres, so 99.6 m is `100 m`.

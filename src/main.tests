@@ -38,8 +38,7 @@ test "with no lumps, the picks are the plain model's and there's no error" with 
       "1,0.000,0.000,12.000,5,relocated,0.000,0.000,0.000,0.000,0,0",
       "2,55.000,0.000,12.000,1,too few stations,,,,,,",
     ]
-    expect result.stderr
-      == "1 of 2 events relocated, median error 0.00 km across and 0.00 km in depth\n"
+    expect result.stderr == "1 of 2 events relocated, median error 0 m across and 0 m in depth\n"
     expect read_file("picks.csv")
       == "event,station,arrival_ms\n1,A,2400\n1,D,2600\n1,C,3000\n1,B,4000\n1,E,7400\n2,B,8161\n"
   })

@@ -143,19 +143,19 @@ test "a small study far from the origin keeps the whole of its labels" {
   expect is_blank(picture, 0, 0, picture.height)
 }
 
-type Zoom = Int where 0 <= it <= 40
+type Zoom = Int where 0 <= it <= 50
 
 test "in any view, the axes' labels stay in their cell and apart from each other" (
   west: i16,
   south: i16,
   zoom: Zoom,
 ) {
-  // These are the smallest plots, and the view is from 1.12 km to 8,000 km wide.
+  // These are the smallest plots, and the view is from 0.112 km to 8,000 km wide.
   layout = Layout(3)
   scales = Scales {
     west: 0.61 * F64(west),
     south: 0.61 * F64(south),
-    span: 1.12 * 1.25.powi(zoom),
+    span: 0.112 * 1.25.powi(zoom),
     side: layout.side,
     full_colour: 1.0,
     exaggeration: 1.0,

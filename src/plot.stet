@@ -5,7 +5,7 @@ import ./canvas { Canvas, Colour, Spot, rgb }
 import ./crust { Crust }
 import ./experiment { Event }
 import ./lettering
-import ./model { Point }
+import ./model { Point, to_micrometre }
 import ./waves { ByWave }
 
 // How many times its real length an arrow is drawn.
@@ -33,19 +33,21 @@ pub fn round_number(value: F64) -> F64 {
     else (10.0 * decade)
 }
 
-// The centre and the width of a square around the points. It's never less than a kilometre wide.
+// The centre and the width of a square around the points.
 fn square_around(points: [Point]) -> (Point, F64) {
   (low, high) = model.bounds(points)
-  ((low + high) / 2.0, max(max(high.east - low.east, high.north - low.north), 1.0))
+  ((low + high) / 2.0, max(high.east - low.east, high.north - low.north))
 }
 
-const least_full_colour = 0.5
+const least_view_km = 0.1
 
-// One wild depth mustn't wash out the rest, and the picks' rounding mustn't look like a bias.
-fn full_colour_for(events: [Event]) -> F64 {
+// One wild depth mustn't wash out the rest, and an error that's slight for a study of this width
+// mustn't look like a bias.
+fn full_colour_for(events: [Event], width: F64) -> F64 {
+  least = (to_micrometre(width) / 100.0).clamp(0.01, 0.5)
   errors = events.filter_map(event => event.mislocation()?.depth.abs()).sorted_by(error => error)
-  if errors.is_empty() { return least_full_colour }
-  round_number(max(errors[errors.size * 9 / 10], least_full_colour))
+  if errors.is_empty() { return round_number(least) }
+  round_number(max(errors[errors.size * 9 / 10], least))
 }
 
 // The view holds every station and true location. It grows to hold the arrows too, unless they end
@@ -62,14 +64,15 @@ pub fn Scales.new(
   (middle, width) = square_around(fixed)
   tips =
     events.filter_map(event => event.mislocation().map(error => event.truth + error * exaggeration))
-  (centre, extent) = square_around(fixed + tips.filter(tip => tip.distance_across(middle) <= width))
-  span = 1.12 * extent
+  held = tips.filter(tip => tip.distance_across(middle) <= max(width, least_view_km))
+  (centre, extent) = square_around(fixed + held)
+  span = 1.12 * max(extent, least_view_km)
   Scales {
     west: centre.east - span / 2.0,
     south: centre.north - span / 2.0,
     span,
     side,
-    full_colour: full_colour_for(events),
+    full_colour: full_colour_for(events, width),
     exaggeration,
   }
 }

@@ -155,11 +155,13 @@ fn depth_errors(errors: [F64]) -> List<Event> {
   errors.map(error => relocated(at(0.0, 0.0, 9.0), at(0.0, 0.0, 9.0 + error)))
 }
 
-expect full_colour_for(depth_errors([])) == 0.5
-expect full_colour_for(depth_errors([0.01, -0.02])) == 0.5
-expect full_colour_for(depth_errors([1.0, -3.0])) == 5.0
-expect full_colour_for(depth_errors(List.filled(20, 1.5) + [300.0])) == 2.0
-expect full_colour_for(depth_errors(List.filled(17, 1.5) + [4.0, 4.0, 4.0])) == 5.0
+expect full_colour_for(depth_errors([]), 100.0) == 0.5
+expect full_colour_for(depth_errors([0.01, -0.02]), 100.0) == 0.5
+expect full_colour_for(depth_errors([1.0, -3.0]), 100.0) == 5.0
+expect full_colour_for(depth_errors(List.filled(20, 1.5) + [300.0]), 100.0) == 2.0
+expect full_colour_for(depth_errors(List.filled(17, 1.5) + [4.0, 4.0, 4.0]), 100.0) == 5.0
+expect full_colour_for(depth_errors([]), 3.0) == 0.05
+expect full_colour_for(depth_errors([0.033]), 1.92) == 0.05
 expect [0.15, 1.0, 2.1, 70.0].map(value => round_number(value)) == [0.2, 1.0, 5.0, 100.0]
 
 type Metres = Int where 0 <= it <= 120_000

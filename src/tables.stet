@@ -84,6 +84,10 @@ fn median(values: [F64]) -> F64 {
   (ordered[(ordered.size - 1) / 2] + ordered[ordered.size / 2]) / 2.0
 }
 
+fn length(value: F64) -> Text {
+  if value < 0.1 { "{fixed(1000.0 * value, 0)} m" } else { "{fixed(value, 2)} km" }
+}
+
 pub fn summary(events: [Event]) -> Text {
   mislocations = events.filter_map(event => event.mislocation())
   count =
@@ -91,5 +95,5 @@ pub fn summary(events: [Event]) -> Text {
   if mislocations.is_empty() { return count }
   across = median(mislocations.map(error => error.east.hypot(error.north)))
   down = median(mislocations.map(error => error.depth.abs()))
-  "{count}, median error {fixed(across, 2)} km across and {fixed(down, 2)} km in depth"
+  "{count}, median error {length(across)} across and {length(down)} in depth"
 }
