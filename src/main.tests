@@ -700,3 +700,20 @@ test "a mine's errors are summed up in metres, and coloured to suit its size" wi
     expect 180 <= pixel_of(ppm, 593, 597)[0] <= 185
   })
 }
+
+test "when only S is perturbed, the map shows its lumps" with scenarios {
+  with_tool(() => {
+    text = small_network
+      .replace("floor 4\nlayer 0 6", "floor 4 2\nlayer 0 6 3.5")
+      .replace("grid depth 5", "grid east 7\ngrid north -5\ngrid depth 12\nlump 8 -4 8 10 -100")
+    (result, picks, ppm) = outputs_of(text, "--strength 0 --s-strength 13 --placed-only")
+    expect picks.lines()[1..].join(" ")
+      == "1,F,P,2167 1,B,P,2291 1,A,P,2461 1,E,P,3091 "
+        + "1,C,P,3145 1,D,P,3689 1,F,S,3992 1,B,S,4296 1,A,S,4494 1,E,S,5491 1,C,S,5663 1,D,S,6529"
+    expect result.stdout.lines()[1..]
+      == ["1,7.000,-5.000,12.000,12,6,relocated,0.377,-0.636,2.426,0.739,-353,32"]
+
+    // This is 4 km under the lump's centre, where it has 0.84 squared of its share.
+    expect pixel_of(ppm, 783, 724) == [241, 215, 165]
+  })
+}
