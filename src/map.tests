@@ -94,6 +94,29 @@ test "with S, the heading gives both strengths, and the key explains the triangl
   expect has_label(picture, "4% slow", vec2(532.0, 1126.0), :left)
 }
 
+// The lump is as slow as can be, at pixel (267, 333). S's floor cuts it off at 10%, and P's
+// doesn't.
+test "the map shades the lumps if any wave meets them, and the key names the wave that it shades" {
+  (p_percent, s_percent) = (each(0, 4, 40), each(0, 7, 20))
+  placed = [lump(at(20.0, 0.0, 7.0), 30.0, -100)]
+  p = placed_only(half_space(), crust.Percent(p_percent), placed)
+  s = placed_only(layered([(0.0, 3)], floor: 2.7), crust.Percent(s_percent), placed)
+  crusts = each(p_only(p), ByWave { p, s })
+  (name, percent, share) = if not crusts.has_s() {
+    ("lumps", p_percent, min(F64(p_percent), 1.0))
+  } else if p_percent > 0 or s_percent == 0 {
+    ("P lumps", p_percent, min(F64(p_percent), 1.0))
+  } else {
+    ("S lumps", s_percent, min(10.0 / F64(s_percent), 1.0))
+  }
+
+  picture = lopsided_map(crusts)
+  expect picture.colour_at(267, 333).blue.is_near(plot.lump_colour(-share).blue, 0.51)
+  expect has_label(picture, "shading: {name} at the true depth", vec2(532.0, 1084.0), :left)
+  expect has_label(picture, "{percent}% slow", vec2(532.0, 1126.0), :left)
+  expect has_label(picture, "{percent}% fast", vec2(915.0, 1126.0), :right)
+}
+
 test "with no S, the heading and the key say nothing of it" {
   picture = lopsided_map()
   expect has_label(picture, "strength 0%, lump size 30 km, seed 1", vec2(18.0, 62.0), :left)
