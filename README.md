@@ -63,7 +63,8 @@ S is in use if the study has S velocities and there's no `--p-only`. Then:
 - The locator fits both waves with one origin time. Every pick counts equally, in `rms_ms` too.
 - The table's `picks` counts both waves, and `s_picks` follows it.
 - The saved picks are `event,station,phase,arrival_ms`, with P and S in one order of time.
-- The map's heading gives both strengths, and `p-only` stations are hollow. The shading is P's.
+- The map's heading gives both strengths, and `p-only` stations are hollow. The shading is P's,
+  unless P's strength is 0 and S's isn't. Then it's S's, and the key says so.
 
 ## The study file
 Lengths are in km, velocities are in km/s, and stations are on the surface.

@@ -189,9 +189,10 @@ fn draw_key(edit picture: Canvas, scales: Scales, crusts: ByWave<Crust>, top: In
     share => plot.depth_colour(share),
   )
 
-  percent = strength_of(crusts.p)
+  wave = plot.shaded_wave(crusts)
+  percent = strength_of(crusts.of(wave))
   lump_marks = ("{percent} slow", "{percent} fast")
-  shaded = if crusts.has_s() { "P lumps" } else { "lumps" }
+  shaded = if crusts.has_s() { "{wave.phase} lumps" } else { "lumps" }
   draw_bar(
     edit picture,
     cell_left + bar_width + 80,

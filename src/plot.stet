@@ -6,7 +6,7 @@ import ./crust { Crust }
 import ./experiment { Event }
 import ./lettering
 import ./model { Point, to_micrometre }
-import ./waves { ByWave }
+import ./waves { ByWave, Wave }
 
 // How many times its real length an arrow is drawn.
 pub type Exaggeration = F64 where 0.0 < it <= 1e6
@@ -104,6 +104,15 @@ pub fn lump_colour(share: F64) -> Colour {
   rgb(252.0, 252.0, 250.0).mix(strongest, share.abs())
 }
 
+// The shading is P's, unless only S is perturbed.
+pub fn shaded_wave(crusts: ByWave<Crust>) -> Wave {
+  if crusts.p.lumps.strength == 0 and crusts.s is some(s) and s.lumps.strength > 0 {
+    :s
+  } else {
+    :p
+  }
+}
+
 // The placed lumps are found once for each run of so many pixels along a row.
 const run_pixels = 16
 
@@ -159,7 +168,7 @@ pub fn draw(
   depth: F64,
 ) -> Canvas {
   var picture = Canvas(scales.side, scales.side, lump_colour(0.0))
-  shade_lumps(edit picture, scales, crusts.p, depth)
+  shade_lumps(edit picture, scales, crusts.of(shaded_wave(crusts)), depth)
   for station in stations {
     spot = scales.spot(station.east, station.north)
     mark_station(edit picture, spot, is_hollow: crusts.has_s() and station.is_p_only)
