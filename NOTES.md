@@ -5,10 +5,6 @@
   does if that fits the picks as well, as it always does with no lumps. So an event beside a line of
   stations that lumps pull right onto the line is still `relocated`: its answer has no image, and
   the error is the lumps' work.
-- **Should lumps that add up to more than the strength be held at it?** The ticket says that lumps
-  add, but SPEC.md keeps every velocity within the strength, and that comes first. So the random and
-  placed lumps are all added, and then the total is held to the strength: two of 80 in one place are
-  flat at 100 around their centre. To see one lump's whole shape, use `--placed-only`.
 
 ## Rules that must always hold
 1. Every perturbed velocity, P or S, is within that wave's strength of its layer's velocity.
@@ -39,6 +35,8 @@
 - A layer may be slower than the one above it. One that's below its wave's floor is refused.
 - The S floor needn't be below the P floor.
 - The lumps don't bend rays.
+- Lumps that add up to more than the strength are held at it, and only their total is: two of 80 in
+  one place are flat at 100 around their centre.
 - The map's heading counts every `lump` line, even one that's cancelled or out of view. The view
   doesn't grow to hold a lump.
 - The study and the options are checked in full before `--p-only` or `--placed-only` leaves anything

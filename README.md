@@ -4,7 +4,8 @@ Shows how far unmodelled lumps in the crust pull earthquake locations off. It ad
 three-dimensional perturbations to a layered velocity model, along with any that you place yourself,
 times a grid of events through them, and relocates each event with the plain model. It prints the
 errors as CSV, and saves a PPM map with an arrow from each true location to its computed one: blue
-if too shallow, red if too deep.
+if too shallow, red if too deep. The view, the colours and the summary suit the study's size, from a
+region down to a mine.
 
     stet build
     tmp/main examples/basin.study --strength 8 --seed 7 --exaggerate 3 --map map.ppm > errors.csv
@@ -110,8 +111,9 @@ means too deep. `rms_ms` is how badly the computed location fits the picks. `sta
 - `too few stations`: there were fewer than four picks, or they came from fewer than three stations.
 - `ambiguous location`: another place, a kilometre or more away, fits the picks as well as the best
   one, but for their rounding. Or else two places that fit so well are 100 m or more apart and give
-  the same times. That happens if the stations are in a line. It also happens inside a good network,
-  if the best fit is so shallow that every pick is the same head wave, and depth trades with origin
+  the same times, to a microsecond. That happens if the stations are in a line, and often to an event
+  far outside a network, whose distance is poorly known. It also happens inside a good network, if
+  the best fit is so shallow that every pick is the same head wave, and depth trades with origin
   time. The 1 km and 100 m are fixed, and suit a regional network. In a mine, an error that's under
   them can still come from the stations' layout, and not from the lumps.
 - `did not converge`: the best fit was still moving, usually away from the network.
@@ -123,22 +125,48 @@ A pick is the first arrival among its wave's direct ray and head waves, which th
 decide. Each is timed through the lumps along its path in the plain model. Rays aren't bent by the
 lumps, which is right to first order in the strength, so treat results for strong or small lumps as
 a sketch. On a 50 km path at 8%, bending would change the lumps' delay by about a tenth with 40 km
-lumps, and by nearly half with 15 km ones. A ray's steps are shortened inside a placed lump, so that
-even one of a metre is timed as accurately as the random ones.
+lumps, and by nearly half with 15 km ones.
+
+A ray takes eight steps for each `--lump-size`, so picks through strong random lumps aren't good to
+the millisecond. These are the most that a pick of examples/shear.study differed from one timed with
+far finer steps, in 19,500 picks over five seeds, with no `s-range`:
+
+| Strength | 10 km lumps | 40 km lumps | 160 km lumps |
+|-|-|-|-|
+| 5% | 1 ms | 1 ms | 1 ms |
+| 8% | 1 ms | 1 ms | 2 ms |
+| 20% | 2 ms | 4 ms | 11 ms |
+| 50% | 14 ms | 34 ms | 87 ms |
+| 100% | 41 ms | 104 ms | 212 ms |
+
+Most of that comes from where the floor cuts a lump off. With floors of 0.1 km/s, it's at most 3 ms up
+to 50%, but as much as 10 s at 100%, where a lump can all but stop a wave. A ray's steps are
+shortened inside a placed lump, so that even one of a metre is timed as accurately as the random ones.
 
 The locator is Geiger's method, from many starting points, and isn't told where the event was. It
-can still miss the best fit, or a rival to it. So each answer is then checked against the true
-location, and is reported as a failure if that fits better, or is a rival. The true location never
-supplies an answer. With P alone, that check caught 5 events in 100,000 random studies of 4 to 12
-stations. With lumps, a third place can still fit better than both, or be a rival. A much longer
-search found one for 26 of 19,136 relocated events with P alone. With S, a separate trial found one
-for 2 of 19,795.
+then searches all round its answer, a kilometre out, for a place that fits as well. So the event is
+ambiguous whenever the fit stays that good from the answer out to a kilometre, in any direction. A
+much longer search at that distance found no such place for any of 14,362 relocated events. The
+answer's mirror image across the line of stations is always tried too.
 
-The search can also miss a rival that's under a kilometre away, which that check lets by. In
-networks about a kilometre wide, with no lumps and no rounding, it put 2 events in 100,000 more than
-100 m off with S, and 5 in 30,000 with P alone. With P alone, under a line of stations about a
-kilometre long, an event can also be `relocated` when its mirror image fits just as well. That
-happened to 36 of 5,000 drawn lines at 5%, and to 8 with no lumps.
+The locator can still miss the best fit, or a rival, in a quite separate place. So each answer is then
+checked against the true location, and is reported as a failure if that fits better, or is a rival.
+The true location never supplies an answer. With P alone, that check caught 5 events in 100,000
+random studies of 4 to 12 stations. With lumps, a third place can still fit better than both, or be a
+rival. This is how often a much longer search found one for a relocated event, in drawn studies of 4
+to 12 stations and 1 to 6 layers, at strengths up to 10%. Half had a network up to 40 km wide, and
+an event up to 100 km each way from it.
+
+| The true epicentre | With P alone | With S |
+|-|-|-|
+| Inside the network | 0 of 3,257 | 0 of 1,661 |
+| Outside it | 19 of 5,458 | 2 of 3,986 |
+
+The search can also miss a rival that's under a kilometre away and isn't a mirror image, which that
+check lets by. In networks about a kilometre wide, with no lumps and no rounding, it put at most 2
+events in 100,000 more than 100 m off with S, and 5 in 30,000 with P alone. An answer that's within
+50 m of a line of stations is under 100 m from its image, and so can be `relocated`, even if lumps
+pulled it there from well to one side.
 
 ## What's proved, and what's tested
 Proved, for every input:
@@ -173,8 +201,11 @@ Checked on every event as the program runs, with a proof that no location skips 
 - A location fits its picks as well as the true one does, but for their rounding: its mean square
   residual is at most (0.5 ms)² more.
 - If the true location fits the picks with an rms of 0.5 ms or less, the location is within a
-  kilometre of it. That it always fits so well with both strengths 0 is only tested, as is working
-  out each rms and distance.
+  kilometre of it, and the true location has no mirror image, 100 m or more away, with the same times.
+- A location has no such mirror image itself.
+
+That the true location always fits so well with both strengths 0 is only tested, as is working out
+each rms, distance and mirror image.
 
 The proofs stop at the list of results, and don't cover the tables or the map that are made from it.
 They also take it as given that a run finishes. A run would stop with an error if a random or placed
@@ -185,6 +216,10 @@ Only tested:
 - The travel times, against a search for the quickest path and the formula for a smooth gradient.
   Through placed lumps, against the exact integral for one, and a fine sum for several.
 - That lumps that cancel change no pick, and that `--placed-only` ignores the seed and the lump size.
+- That the lumps found near a ray or a pixel are those that asking every lump would find, and that
+  distant ones cost next to nothing.
+- That no place a kilometre from an answer fits as well, against a separate search, inside networks
+  and outside them.
 - That events are relocated at all, and that nothing else fits better: against a grid search, and on
   drawn models and networks, with and without lumps and S. When the other three reasons are given.
 - That with both strengths 0 and no rounding, a relocated event is within 100 m of where it was, with
@@ -193,6 +228,6 @@ Only tested:
 - The tables, including the picks of drawn studies against straight rays.
 - That no output overwrites the study or another output.
 - The map: that each arrow has its row's ends and colour, and agrees with the axes and the key, and
-  what it shows of S and of placed lumps.
+  what it shows of S and of placed lumps. Its scales and its summary, at every size of study.
 - That the same inputs and seed give the same map. The compiler also checks that the experiment and
   the drawing use no clock, file or outside randomness.

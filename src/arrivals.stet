@@ -40,7 +40,8 @@ pub fn Picks.new(take picks: List<Pick>) -> Picks {
 
 pub fn Picks.count(self, wave: Wave) -> Size { @list.count(pick => pick.wave == wave) }
 
-// With two Gauss points in each step, this many keep the sum's error under a millisecond.
+// With two Gauss points in each step, this many keep the sum's error to about a millisecond at 8%.
+// README.md gives it for stronger lumps.
 const steps_per_lump = 8.0
 const gauss_offset = 0.5 / 3.0.sqrt()
 
