@@ -1,6 +1,6 @@
 // Synthetic arrivals: what the stations record of an event in the perturbed crust.
 import ./crust { Crust, PlacedLump }
-import ./model { Coordinate, Point, to_micrometre }
+import ./geometry { Coordinate, Point, to_micrometre }
 import ./rays
 import ./waves { ByWave, Wave }
 

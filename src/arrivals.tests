@@ -1,5 +1,6 @@
 import random
 import ./crust { Percent, Strength }
+import ./model
 import ./samples {
   at, continent, half_space, layered, lump, lumpy, network_of, placed_only, with_placed,
 }

@@ -1,7 +1,7 @@
 // Placed lumps, gathered into balls within balls, so that those far from a line are passed over
 // together.
 import ./crust { PlacedLump }
-import ./model { Point }
+import ./geometry { Point }
 
 // A ball that holds some lumps whole. If they're few it lists them, and otherwise it has two
 // halves.
@@ -20,7 +20,7 @@ const slack_km = 1e-6
 fn Cluster.new(lumps: [PlacedLump]) -> Cluster {
   require not lumps.is_empty()
 
-  (low, high) = model.bounds(lumps.map(lump => lump.centre))
+  (low, high) = geometry.bounds(lumps.map(lump => lump.centre))
   centre = (low + high) / 2.0
   var radius = 0.0
   for lump in lumps {

@@ -1,7 +1,8 @@
 // The crust as it really is: the layered model, with smooth lumps that the locator isn't told of.
 import extra/perlin
 import ./clusters { PlacedLumps }
-import ./model { Model, Point, RockVelocity, Velocity }
+import ./geometry { Point }
+import ./model { Model, RockVelocity, Velocity }
 
 pub type Percent = Decimal(2)
 pub type Strength = Percent where 0 <= it <= 100

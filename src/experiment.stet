@@ -2,8 +2,9 @@
 import parallel
 import ./arrivals { Network, Picks }
 import ./crust { Crust }
+import ./geometry { Point }
 import ./locator { Failure, Outcome, distinct_km, pick_rounding }
-import ./model { Model, Point }
+import ./model { Model }
 import ./waves { ByWave }
 
 pub data Event { truth: Point, picks: Picks, outcome: Outcome }

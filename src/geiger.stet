@@ -1,6 +1,7 @@
 // Geiger's method, with Levenberg's damping: from a trial hypocentre, step downhill until the plain
 // model's times fit the picks as well as they can nearby.
-import ./model { Model, Point }
+import ./geometry { Point }
+import ./model { Model }
 import ./rays
 import ./waves { ByWave, Wave }
 

@@ -2,7 +2,8 @@
 // the true location or of the origin time.
 import ./arrivals { Picks, Station }
 import ./geiger { DepthRule, Fit, Hypocentre, Reading }
-import ./model { Model, Point, golden_angle, to_micrometre }
+import ./geometry { Point, golden_angle, to_micrometre }
+import ./model { Model }
 import ./rays
 import ./sphere { Sphere }
 import ./waves { ByWave }

@@ -4,8 +4,8 @@ import ./arrivals { Station }
 import ./canvas { Canvas, Colour, Spot, rgb }
 import ./crust { Crust }
 import ./experiment { Event }
+import ./geometry { Point, to_micrometre }
 import ./lettering
-import ./model { Point, to_micrometre }
 import ./waves { ByWave, Wave }
 
 // How many times its real length an arrow is drawn.
@@ -35,7 +35,7 @@ pub fn round_number(value: F64) -> F64 {
 
 // The centre and the width of a square around the points.
 fn square_around(points: [Point]) -> (Point, F64) {
-  (low, high) = model.bounds(points)
+  (low, high) = geometry.bounds(points)
   ((low + high) / 2.0, max(high.east - low.east, high.north - low.north))
 }
 

@@ -6,8 +6,9 @@ import ./clusters { PlacedLumps }
 import ./crust { Crust, LumpSize, Lumps, Percent, PlacedLump, RandomLumps, Strength }
 import ./experiment { Event }
 import ./geiger { Hypocentre }
+import ./geometry { Coordinate, Depth, Point }
 import ./locator { Failure }
-import ./model { Coordinate, Depth, Layer, Model, Point, RockVelocity, Velocity }
+import ./model { Layer, Model, RockVelocity, Velocity }
 import ./rays
 import ./waves { ByWave, p_only }
 

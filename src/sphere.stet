@@ -1,7 +1,7 @@
 // Searches a sphere, or as much of it as is underground, for a place whose misfit is low enough.
 // It uses Nelder and Mead's method, which takes no slopes, and so follows a crease in the misfit
 // where Geiger's would stall.
-import ./model { Point, golden_angle }
+import ./geometry { Point, golden_angle }
 
 pub data Sphere { centre: Point, radius: F64 }
 

@@ -1,7 +1,8 @@
 // Reads a study file, which gives the model, the stations, any lumps and the grid of true events.
 import ./arrivals { Network, Station }
 import ./crust { LumpSize, Percent, PlacedLump }
-import ./model { Coordinate, Depth, Layer, Model, Point, RockVelocity, Velocity, to_micrometre }
+import ./geometry { Coordinate, Depth, Point, to_micrometre }
+import ./model { Layer, Model, RockVelocity, Velocity }
 import ./waves { ByWave }
 
 pub data Grid { easts: List<F64>, norths: List<F64>, depths: List<F64> }
