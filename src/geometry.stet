@@ -25,10 +25,12 @@ pub fn Point.dot(self, other: Point) -> F64 {
   @east * other.east + @north * other.north + @depth * other.depth
 }
 
-pub fn Point.distance_across(self, other: Point) -> F64 {
-  gap = other - self
-  (gap.east * gap.east + gap.north * gap.north).sqrt()
-}
+pub fn Point.length(self) -> F64 { @dot(self).sqrt() }
+
+// The length as it's seen from above.
+pub fn Point.length_across(self) -> F64 { (@east * @east + @north * @north).sqrt() }
+
+pub fn Point.distance_across(self, other: Point) -> F64 { (other - self).length_across() }
 
 pub fn Point.distance_to(self, other: Point) -> F64 {
   @distance_across(other).hypot(other.depth - @depth)

@@ -226,7 +226,7 @@ fn least_rms_around(trial: Trial, picks: Picks, centre: Point) -> F64 {
   var rng = random.new(1), best = at(0.0, 0.0, 0.0), least = F64.infinity()
   for i in 0..2000 {
     nudge = at(rng.float() - 0.5, rng.float() - 0.5, rng.float() - 0.5) * (8.0 * 0.995.powi(i))
-    direction = (best + nudge) / (best + nudge).dot(best + nudge).sqrt()
+    direction = (best + nudge) / (best + nudge).length()
     if centre.depth + direction.depth < 0.0 { continue }
     rms = rms_at(models, trial.network, picks, centre + direction)
     if rms < least {

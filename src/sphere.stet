@@ -7,7 +7,7 @@ pub data Sphere { centre: Point, radius: F64 }
 
 // A direction into the air is reflected underground, so that a search can't get lost up there.
 fn Sphere.place_toward(self, direction: Point) -> Point {
-  depth = (@centre.depth + @radius * direction.depth / direction.dot(direction).sqrt()).abs()
+  depth = (@centre.depth + @radius * direction.depth / direction.length()).abs()
   across = max(@radius.powi(2) - (depth - @centre.depth).powi(2), 0.0).sqrt()
   bearing = direction.north.atan2(direction.east)
   Point { ..@centre + Point.level(bearing) * across, depth }

@@ -26,7 +26,7 @@ test "a valley that's a metre wide is found in any direction, unless it ends too
 ) {
   sphere = ball_at(each(0.0, 0.3, 9.0))
   direction = at(F64(east), F64(north) + 0.5, F64(down))
-  heading = direction / direction.dot(direction).sqrt()
+  heading = direction / direction.length()
   length = each(1.99, 2.0)
   end = sphere.centre + heading * length
   is_found = sphere.has_low_place(0.1, place => {

@@ -31,14 +31,13 @@ fn outcome_cells(event: Event) -> List<Text> {
   match event.outcome {
     :failed(failure) => [Text(failure.reason)] + error_columns.map(_ => Text(""))
     :located(found, rms) => {
-      error = found.point - event.truth
-      across = event.truth.distance_across(found.point)
+      error = event.mislocation() else panic("the event was located")
       [
         "relocated",
         km(error.east),
         km(error.north),
         km(error.depth),
-        km(across),
+        km(error.length_across()),
         ms(found.time),
         ms(rms),
       ]
