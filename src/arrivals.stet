@@ -1,6 +1,7 @@
 // Synthetic arrivals: what the stations record of an event in the perturbed crust.
-import ./crust { Crust, PlacedLump }
+import ./crust { Crust }
 import ./geometry { Coordinate, Point, to_micrometre }
+import ./placed_lumps { PlacedLump }
 import ./rays
 import ./waves { ByWave, Wave }
 

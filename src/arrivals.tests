@@ -1,6 +1,6 @@
 import random
 import ./crust { Percent, Strength }
-import ./model
+import ./model { Model }
 import ./samples {
   at, continent, half_space, layered, lump, lumpy, network_of, placed_only, with_placed,
 }
@@ -115,9 +115,7 @@ fn phased(picks: Picks) -> List<Text> {
   picks.list.map(pick => "{pick.station} {pick.wave.phase} {pick.ms}")
 }
 
-fn without_lumps(p: model.Model, s: model.Model) -> ByWave<Crust> {
-  ByWave { p: lumpy(p, 0), s: lumpy(s, 0) }
-}
+fn without_lumps(p: Model, s: Model) -> ByWave<Crust> { ByWave { p: lumpy(p, 0), s: lumpy(s, 0) } }
 
 fn half_speed_s() -> ByWave<Crust> { without_lumps(half_space(), layered([(0.0, 2.5)])) }
 
@@ -225,7 +223,7 @@ test "a ray through drawn placed lumps takes the time that a fine sum gives" (se
   placed = List.filled_by(rng.between(1, 8), _ => {
     radius = 0.3 * 100.0.pow(rng.float())
     aside = at(rng.float() - 0.5, rng.float() - 0.5, rng.float() - 0.5) * radius
-    share = Percent.units(rng.between(-10_000, 10_000))
+    share = placed_lumps.Share.units(rng.between(-10_000, 10_000))
     lump(from + (to - from) * rng.float() + aside, radius, share)
   })
 

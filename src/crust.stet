@@ -1,19 +1,16 @@
 // The crust as it really is: the layered model, with smooth lumps that the locator isn't told of.
 import extra/perlin
-import ./clusters { PlacedLumps }
 import ./geometry { Point }
 import ./model { Model, RockVelocity, Velocity }
+import ./placed_lumps { PlacedLump, PlacedLumps, pull_of }
 
 pub type Percent = Decimal(2)
 pub type Strength = Percent where 0 <= it <= 100
 
-// The distance from one fast lump to the next, from a metre to the Earth's circumference.
+// The distance from one fast random lump to the next, from a metre to the Earth's circumference.
 pub type LumpSize = F64 where 0.001 <= it <= 40_000.0
 
 pub data RandomLumps { size: LumpSize, seed: u64 }
-
-// At its centre, it changes a velocity by `share` percent of the strength.
-pub data PlacedLump { centre: Point, radius: LumpSize, share: Percent }
 
 pub data Lumps { strength: Strength, random: RandomLumps?, placed: PlacedLumps = PlacedLumps([]) }
 pub data Crust { model: Model, lumps: Lumps }
@@ -27,52 +24,6 @@ fn RandomLumps.swing_at(self, point: Point) -> Swing {
   noise = perlin.Noise { grid_spacing: @size, seed: @seed }
   value = noise.sample_3d(point.east, point.north, point.depth)
   (value * F64(full_swing)).to_int(-full_swing, full_swing) else panic("noise is from -1 to 1")
-}
-
-fn PlacedLump.shape(self) -> (u64, u64, u64, u64) {
-  (@centre.east.bits(), @centre.north.bits(), @centre.depth.bits(), @radius.bits())
-}
-
-// How much of its share a lump has at a place, in millionths.
-fn PlacedLump.weight_at(self, point: Point) -> Swing {
-  gap = point - @centre
-  (squared, limit) = (gap.dot(gap), @radius * @radius)
-  if not (squared < limit) { return 0 }
-  inside = 1.0 - squared / limit
-  (inside * inside * F64(full_swing)).round().to_int(0, full_swing)
-    else panic("a weight is from 0 to 1")
-}
-
-// Whether any of a straight line is inside the lump.
-pub fn PlacedLump.meets(self, from: Point, to: Point) -> Bool {
-  @centre.is_near_line(from, to, @radius)
-}
-
-// In ten-thousandths of a Swing. It's a whole number, so lumps add exactly, and in any order.
-fn PlacedLump.pull_at(self, point: Point) -> Int { @share.units * @weight_at(point) }
-
-pub spec fn pull_of(lumps: [PlacedLump], point: Point) -> Int {
-  lumps.sum(lump => lump.share.units * lump.weight_at(point))
-}
-
-// Lumps of one size in one place become one, and those that come to nothing are left out. That
-// changes no velocity, but a lump that's cancelled would still change the steps that time a ray.
-pub fn combine(lumps: [PlacedLump]) -> List<PlacedLump> {
-  claim every point: Point { pull_of(result, point) == pull_of(lumps, point) }
-
-  var combined = List<PlacedLump>()
-  sorted = lumps.sorted_by(lump => lump.shape())
-  for index, lump in sorted {
-    invariant every point: Point { pull_of(combined, point) == pull_of(sorted[..index], point) }
-
-    if edit combined.last() is some(last) and last.shape() == lump.shape() {
-      last.share += lump.share
-    } else {
-      combined.push(lump)
-    }
-  }
-
-  combined.filter(lump => lump.share != 0)
 }
 
 spec fn swing_for(random: RandomLumps?, pull: Int, point: Point) -> Int {

@@ -1,3 +1,4 @@
+import ./placed_lumps { Share }
 import ./samples { at, continent, half_space, lump, lumpy, placed_only, random_lumps, with_placed }
 
 expect perturb(6, 1, 5, full_swing) == 6.3
@@ -42,7 +43,7 @@ test "no place is left unperturbed by every seed" {
 const middle = at(3.0, -7.0, 16.0)
 
 // The velocity some way east of some lumps that are all at `middle`, in a layer of 5 km/s at 8%.
-fn beside(shares: [Percent], km: F64) -> Velocity {
+fn beside(shares: [Share], km: F64) -> Velocity {
   placed_only(half_space(), 8, shares.map(share => lump(middle, 10.0, share)))
     .velocity_at(0, middle + axes[0] * km)
 }
@@ -84,7 +85,7 @@ test "placed lumps add to the random ones as the formula says, up to the strengt
   var placed = List<PlacedLump>(), change = 0.0
   for (east, north, down, radius, share) in drawn.first_items(8) {
     offset = at(F64(east), F64(north), F64(down))
-    placed.push(lump(middle + offset, F64(radius), Percent.units(share)))
+    placed.push(lump(middle + offset, F64(radius), Share.units(share)))
     ratio = F64(east * east + north * north + down * down).sqrt() / F64(radius)
     if ratio < 1.0 {
       change += 0.4 * F64(share) / 10_000.0 * (1.0 - ratio.powi(2)).powi(2)
@@ -94,12 +95,4 @@ test "placed lumps add to the random ones as the formula says, up to the strengt
   random = lumpy(half_space(), 8, seed)
   expected = (F64(random.velocity_at(0, middle)) + change).clamp(4.6, 5.4)
   expect F64(with_placed(random, placed).velocity_at(0, middle)).is_near(expected, 5e-6)
-}
-
-test "lumps are combined if they have the same centre and radius" {
-  (a, b) =
-    (lump(middle, 10.0, 30), each(lump(middle, 9.0, 5), lump(middle - axes[each(0..3)], 10.0, 5)))
-  expect combine([a, b, a]).sorted_by(one => one.share) == [b, lump(middle, 10.0, 60)]
-  expect combine([a, b, lump(middle, 10.0, -30)]) == [b]
-  expect combine([lump(middle, 10.0, 0)]) == []
 }

@@ -2,10 +2,10 @@
 import cli
 import io
 import system
-import ./clusters { PlacedLumps }
 import ./crust { Crust, LumpSize, Lumps, RandomLumps, Strength }
 import ./experiment
 import ./map
+import ./placed_lumps { PlacedLumps }
 import ./plot { Exaggeration }
 import ./study { Study }
 import ./tables
@@ -87,7 +87,7 @@ fn crusts_for(given: Study, options: Options) -> ByWave<Crust> {
   lumps = Lumps {
     strength: options.strength,
     random,
-    placed: PlacedLumps(crust.combine(given.lumps)),
+    placed: PlacedLumps(placed_lumps.combine(given.lumps)),
   }
 
   s_lumps = Lumps { ..lumps, strength: options.s_strength else options.strength }
@@ -131,7 +131,7 @@ fn run(options: Options) {
   // They meet the study's placed lumps too.
   claim before experiment.run(crusts, _, _) {
     any read_study(_) returned loaded {
-      identical(crusts.p.lumps.placed.list, crust.combine(loaded.lumps))
+      identical(crusts.p.lumps.placed.list, placed_lumps.combine(loaded.lumps))
         and if crusts.s is some(s) { identical(s.lumps.placed, crusts.p.lumps.placed) }
     }
   }

@@ -1,4 +1,5 @@
 import random
+import ./placed_lumps
 import ./samples { at, continent, continent_s, failed, half_space, lumpy, relocated }
 import ./waves { p_only }
 
@@ -108,7 +109,7 @@ test "every pixel is shaded as asking every placed lump would shade it" (seed: u
   var rng = random.new(seed)
   placed = List.filled_by(20, _ => {
     centre = at(120.0 * rng.float() - 60.0, 120.0 * rng.float() - 60.0, 18.0 + 4.0 * rng.float())
-    samples.lump(centre, 50.0.pow(rng.float()), crust.Percent(rng.between(-100, 100)))
+    samples.lump(centre, 50.0.pow(rng.float()), placed_lumps.Share(rng.between(-100, 100)))
   })
 
   crust = samples.placed_only(half_space(), 8, placed)

@@ -2,13 +2,13 @@
 import random
 import ./arrivals { Network, Picks, Station }
 import ./canvas { Canvas }
-import ./clusters { PlacedLumps }
-import ./crust { Crust, LumpSize, Lumps, Percent, PlacedLump, RandomLumps, Strength }
+import ./crust { Crust, LumpSize, Lumps, RandomLumps, Strength }
 import ./experiment { Event }
 import ./geiger { Hypocentre }
 import ./geometry { Coordinate, Depth, Point }
 import ./locator { Failure }
 import ./model { Layer, Model, RockVelocity, Velocity }
+import ./placed_lumps { LumpRadius, PlacedLump, PlacedLumps, Share }
 import ./rays
 import ./waves { ByWave, p_only }
 
@@ -42,7 +42,7 @@ pub fn lumpy(model: Model, strength: Strength, seed: u64 = 1) -> Crust {
   Crust { model, lumps: random_lumps(strength, 30.0, seed) }
 }
 
-pub fn lump(centre: Point, radius: LumpSize, share: Percent) -> PlacedLump {
+pub fn lump(centre: Point, radius: LumpRadius, share: Share) -> PlacedLump {
   PlacedLump { centre, radius, share }
 }
 

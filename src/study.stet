@@ -1,8 +1,8 @@
 // Reads a study file, which gives the model, the stations, any lumps and the grid of true events.
 import ./arrivals { Network, Station }
-import ./crust { LumpSize, Percent, PlacedLump }
 import ./geometry { Coordinate, Depth, Point, to_micrometre }
 import ./model { Layer, Model, RockVelocity, Velocity }
+import ./placed_lumps { LumpRadius, PlacedLump, Share }
 import ./waves { ByWave }
 
 pub data Grid { easts: List<F64>, norths: List<F64>, depths: List<F64> }
@@ -62,13 +62,13 @@ fn read_range(word: Str) -> F64 {
   fail mistake("expected a range above 0 km, but got {word}")
 }
 
-fn read_radius(word: Str) -> LumpSize {
-  if word.to_float() is some(km) and LumpSize.of(km) is some(radius) { return radius }
+fn read_radius(word: Str) -> LumpRadius {
+  if word.to_float() is some(km) and LumpRadius.of(km) is some(radius) { return radius }
   fail mistake("expected a radius from 0.001 to 40000 km, but got {word}")
 }
 
-fn read_share(word: Str) -> Percent {
-  if Percent.read(word) is some(share) and -100 <= share <= 100 { return share }
+fn read_share(word: Str) -> Share {
+  if Share.read(word) is some(share) and -100 <= share <= 100 { return share }
   fail mistake("expected a share from -100 to 100, with up to 2 decimals, but got {word}")
 }
 

@@ -59,7 +59,7 @@ test "every lump line is read, out to its limits" {
 
 test "a lump at -0 cancels one at 0" {
   study = parse(lines.join("\n") + "\nlump -0 -0 -0 2 50\nlump 0 1 0 2 10\nlump 0 0.0 0 2 -50")
-  expect crust.combine(study.lumps) == [lump(at(0.0, 1.0, 0.0), 2.0, 10)]
+  expect placed_lumps.combine(study.lumps) == [lump(at(0.0, 1.0, 0.0), 2.0, 10)]
 }
 
 test "stations keep the file's order, which settles ties between picks" {
