@@ -69,7 +69,8 @@ test "a crust with no lumps has the plain model's times, whatever the strength" 
 fn finely_summed(crust: Crust, layer: Size, from: Point, to: Point) -> F64 {
   var slowness = 0.0
   for i in 0..5000 {
-    slowness += 1.0 / F64(crust.velocity_at(layer, from + (to - from) * ((F64(i) + 0.5) / 5000.0)))
+    slowness += 1.0
+      / F64(crust.reference_velocity(layer, from + (to - from) * ((F64(i) + 0.5) / 5000.0)))
   }
 
   from.distance_to(to) * slowness / 5000.0

@@ -62,21 +62,9 @@ fn perturb(plain: RockVelocity, floor: RockVelocity, strength: Strength, swing: 
   max(Velocity.units(plain.units + largest_change * swing / full_swing), floor)
 }
 
-// The caller names the layer, since a head wave runs along a boundary, in the layer below it. This
-// asks every placed lump, so rays and plots find those that are near, and call `velocity_among`.
-pub fn Crust.velocity_at(self, layer: Size, point: Point) -> Velocity {
-  require layer < @model.layers.size
-  claim is_within(result, @model.layers[layer].velocity, @lumps.strength)
-  claim result >= @model.floor
-
-  // No lump stops a wave, even at full strength, and a strength of 0 hides nothing.
-  claim result > 0
-  claim if @lumps.strength == 0 { result == @model.layers[layer].velocity }
-
-  @velocity_among(@lumps.placed.list, layer, point)
-}
-
-// The same, for a caller that knows that the place is outside every placed lump but those `near`.
+// The perturbed velocity at a place, as rays and plots ask for it. The caller finds the placed
+// lumps that are `near`, and the place has to be outside all the others. The caller also names the
+// layer, since a head wave runs along a boundary, in the layer below it.
 // This and `swing_at` are inline since they run for every pixel, and for every step of a ray.
 pub inline fn Crust.velocity_among(
   self,
@@ -91,6 +79,19 @@ pub inline fn Crust.velocity_among(
 
   swing = @lumps.swing_at(near, point)
   perturb(@model.layers[layer].velocity, @model.floor, @lumps.strength, swing)
+}
+
+// The slow reference for proofs and tests, which asks every placed lump. The program never runs it.
+pub fn Crust.reference_velocity(self, layer: Size, point: Point) -> Velocity {
+  require layer < @model.layers.size
+  claim is_within(result, @model.layers[layer].velocity, @lumps.strength)
+  claim result >= @model.floor
+
+  // No lump stops a wave, even at full strength, and a strength of 0 hides nothing.
+  claim result > 0
+  claim if @lumps.strength == 0 { result == @model.layers[layer].velocity }
+
+  @velocity_among(@lumps.placed.list, layer, point)
 }
 
 // Whether two crusts differ only in their placed lumps, which were combined from these lists.
@@ -120,8 +121,8 @@ pub proof fn lump_ends_at_its_radius(
 ) {
   require differ_by(crust, lumps, other, lumps + [lump]), is_beyond(lump, point)
   require layer < crust.model.layers.size
-  claim if crust.velocity_at(layer, point) returns this
-      and other.velocity_at(layer, point) returns that {
+  claim if crust.reference_velocity(layer, point) returns this
+      and other.reference_velocity(layer, point) returns that {
     this == that
   }
 
@@ -139,8 +140,8 @@ pub proof fn order_of_lumps_is_ignored(
 ) {
   require differ_by(crust, lumps, other, reordered), is_permutation(lumps, reordered)
   require layer < crust.model.layers.size
-  claim if crust.velocity_at(layer, point) returns this
-      and other.velocity_at(layer, point) returns that {
+  claim if crust.reference_velocity(layer, point) returns this
+      and other.reference_velocity(layer, point) returns that {
     this == that
   }
 }

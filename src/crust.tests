@@ -11,7 +11,10 @@ expect perturb(6, 0.001, 100, -full_swing) == 0.001
 fn profile(seed: u64, layer: Size, direction: Point) -> List<F64> {
   crust = Crust { model: continent(), lumps: random_lumps(10, 20.0, seed) }
   start = Point { east: 1.0, north: 2.0, depth: 40.0 }
-  List.filled_by(5000, i => F64(crust.velocity_at(layer, start + direction * (0.1 * F64(i)))))
+  List.filled_by(
+    5000,
+    i => F64(crust.reference_velocity(layer, start + direction * (0.1 * F64(i)))),
+  )
 }
 
 const axes = [
@@ -45,7 +48,7 @@ const middle = at(3.0, -7.0, 16.0)
 // The velocity some way east of some lumps that are all at `middle`, in a layer of 5 km/s at 8%.
 fn beside(shares: [Share], km: F64) -> Velocity {
   placed_only(half_space(), 8, shares.map(share => lump(middle, 10.0, share)))
-    .velocity_at(0, middle + axes[0] * km)
+    .reference_velocity(0, middle + axes[0] * km)
 }
 
 test beside {
@@ -67,11 +70,13 @@ test beside {
 test "a placed lump is round, and changes each layer in proportion" {
   crust = placed_only(continent(), 8, [lump(middle, 10.0, 100)])
   point = middle + axes[each(0..3)] * each(-5.0, 5.0)
-  expect crust.velocity_at(1, point) == 6.1655 and crust.velocity_at(2, point) == 6.897
+  expect crust.reference_velocity(1, point) == 6.1655
+    and crust.reference_velocity(2, point) == 6.897
 }
 
 test "the floor cuts off a slow placed lump" {
-  expect placed_only(continent(), 8, [lump(middle, 10.0, -100)]).velocity_at(0, middle) == 4.3
+  expect placed_only(continent(), 8, [lump(middle, 10.0, -100)]).reference_velocity(0, middle)
+    == 4.3
 }
 
 type Km = Int where -12 <= it <= 12
@@ -93,6 +98,6 @@ test "placed lumps add to the random ones as the formula says, up to the strengt
   }
 
   random = lumpy(half_space(), 8, seed)
-  expected = (F64(random.velocity_at(0, middle)) + change).clamp(4.6, 5.4)
-  expect F64(with_placed(random, placed).velocity_at(0, middle)).is_near(expected, 5e-6)
+  expected = (F64(random.reference_velocity(0, middle)) + change).clamp(4.6, 5.4)
+  expect F64(with_placed(random, placed).reference_velocity(0, middle)).is_near(expected, 5e-6)
 }

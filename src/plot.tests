@@ -90,7 +90,7 @@ test "the shading is P's lumps at the plot's depth" {
   crusts = each(p_only(crust), ByWave { p: crust, s: lumpy(continent_s(), 0) })
   picture = draw(plain_scales, crusts, [], [], 20.0)
   for (x, y) in [(5, 5), (30, 80), (70, 20), (95, 60)] {
-    speed = F64(crust.velocity_at(2, at(F64(x) - 49.5, 49.5 - F64(y), 20.0)))
+    speed = F64(crust.reference_velocity(2, at(F64(x) - 49.5, 49.5 - F64(y), 20.0)))
     expect picture.colour_at(x, y).red.is_near(lump_colour((speed - 6.6) / 0.33).red, 0.51)
   }
 }
@@ -116,7 +116,7 @@ test "every pixel is shaded as asking every placed lump would shade it" (seed: u
   picture = draw(plain_scales, p_only(crust), [], [], 20.0)
   for y in 0..100 {
     for x in 0..100 {
-      speed = F64(crust.velocity_at(0, at(F64(x) - 49.5, 49.5 - F64(y), 20.0)))
+      speed = F64(crust.reference_velocity(0, at(F64(x) - 49.5, 49.5 - F64(y), 20.0)))
       expect picture.colour_at(x, y).red.is_near(lump_colour((speed - 5.0) / 0.4).red, 0.51)
     }
   }
