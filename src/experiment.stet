@@ -3,7 +3,8 @@ import parallel
 import ./arrivals { Network, Picks }
 import ./crust { Crust }
 import ./geometry { Point }
-import ./locator { Failure, Outcome, distinct_km, pick_rounding }
+import ./locator { Failure, Outcome, distinct_km }
+import ./misfit { is_rms_as_good, readings_of, rms_of_place }
 import ./model { Model }
 import ./waves { ByWave }
 
@@ -13,11 +14,6 @@ pub data Event { truth: Point, picks: Picks, outcome: Outcome }
 pub fn Event.mislocation(self) -> Point? {
   :located(found, _) = @outcome else return none
   found.point - @truth
-}
-
-// Whether a fit is as good as another, but for what rounding the picks could account for.
-fn is_as_good(rms: F64, other: F64) -> Bool {
-  rms * rms <= other * other + pick_rounding * pick_rounding
 }
 
 // An answer fits its picks as well as the true location does, but for their rounding. If the true
@@ -34,8 +30,8 @@ spec fn is_fair(rms: F64, true_rms: F64, error_km: F64, is_mirrored: Bool) -> Bo
 fn objection(rms: F64, true_rms: F64, error_km: F64, is_mirrored: Bool) -> Failure? {
   claim if result is none { is_fair(rms, true_rms, error_km, is_mirrored) }
 
-  if not is_as_good(rms, true_rms) { return :missed_best_fit }
-  if not is_as_good(true_rms, rms) { return none }
+  if not is_rms_as_good(rms, true_rms) { return :missed_best_fit }
+  if not is_rms_as_good(true_rms, rms) { return none }
   if error_km < distinct_km and not is_mirrored { none } else { :ambiguous }
 }
 
@@ -43,8 +39,9 @@ fn relocate(crusts: ByWave<Crust>, models: ByWave<Model>, network: Network, trut
   picks = arrivals.record(crusts, network, truth)
   var outcome = locator.locate(models, network.stations, picks)
   if outcome is :located(found, rms) {
-    true_rms = locator.rms_of_place(models, network.stations, picks, truth)
-    is_mirrored = locator.has_mirror_twin(models, network.stations, picks, truth)
+    readings = readings_of(network.stations, picks)
+    true_rms = rms_of_place(models, readings, truth)
+    is_mirrored = locator.is_mirrored(models, readings, truth)
     if objection(rms, true_rms, found.point.distance_to(truth), is_mirrored) is some(failure) {
       outcome = :failed(failure)
     }
@@ -83,10 +80,9 @@ pub fn run(crusts: ByWave<Crust>, network: Network, truths: [Point]) -> List<Eve
   // The true location has nothing to say against it.
   claim every event in result {
     if event.outcome is :located(found, rms) {
-      true_rms =
-        locator.rms_of_place(plain_models(crusts), network.stations, event.picks, event.truth)
-      is_mirrored =
-        locator.has_mirror_twin(plain_models(crusts), network.stations, event.picks, event.truth)
+      readings = readings_of(network.stations, event.picks)
+      true_rms = rms_of_place(plain_models(crusts), readings, event.truth)
+      is_mirrored = locator.is_mirrored(plain_models(crusts), readings, event.truth)
       is_fair(rms, true_rms, found.point.distance_to(event.truth), is_mirrored)
     }
   }

@@ -1,9 +1,10 @@
 // Geiger's method, with Levenberg's damping: from a trial hypocentre, step downhill until the plain
 // model's times fit the picks as well as they can nearby.
 import ./geometry { Point }
+import ./misfit { Reading }
 import ./model { Model }
 import ./rays
-import ./waves { ByWave, Wave }
+import ./waves { ByWave }
 
 // A place and an origin time in seconds, or else a change to those, or a slope along each of them.
 pub data Hypocentre { point: Point, time: F64 }
@@ -16,10 +17,7 @@ fn Hypocentre.of_parts(parts: [F64; 4]) -> Hypocentre {
   Hypocentre { point: Point { east: parts[0], north: parts[1], depth: parts[2] }, time: parts[3] }
 }
 
-pub data Reading { station: Point, wave: Wave, seconds: F64 }
-
-// `misfit` is the sum of the squares of the residuals. A fit isn't settled if it was still on the
-// move when the search gave up.
+// A fit isn't settled if it was still on the move when the search gave up.
 pub data Fit { hypocentre: Hypocentre, misfit: F64, is_settled: Bool }
 
 pub type DepthRule = free | held

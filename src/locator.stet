@@ -1,10 +1,12 @@
 // Locates an event from its picks and each wave's plain model. It's told nothing of the lumps, of
 // the true location or of the origin time.
 import ./arrivals { Picks, Station }
-import ./geiger { DepthRule, Fit, Hypocentre, Reading }
+import ./geiger { DepthRule, Fit, Hypocentre }
 import ./geometry { Point, golden_angle, to_micrometre }
+import ./misfit {
+  Reading, misfit_at, readings_of, residuals_at, rms_of, rounding_margin, worst_as_good,
+}
 import ./model { Model }
-import ./rays
 import ./sphere { Sphere }
 import ./waves { ByWave }
 
@@ -33,9 +35,6 @@ const twin_seconds = 1e-6
 
 // Two fits that are this near are the same one.
 const same_km = 0.001
-
-// The most that rounding to a whole millisecond changes a pick, in seconds.
-pub const pick_rounding = 0.0005
 
 // The farthest from the first station to hear the event.
 fn farthest_station(readings: [Reading]) -> Point {
@@ -182,42 +181,25 @@ fn Search.probe_mirrors(edit self) {
   }
 }
 
-// The most that rounding the picks can add to the misfit of a place that would fit them exactly.
-fn Search.margin(self) -> F64 { F64(@readings.size) * pick_rounding * pick_rounding }
-
 // The places that fit so nearly as well as `best` that rounding the picks could decide between
 // them.
 fn Search.contenders(self, best: Fit) -> List<Point> {
-  @fits.filter(fit => fit.misfit <= best.misfit + @margin()).map(fit => fit.hypocentre.point)
+  limit = worst_as_good(best.misfit, @readings.size)
+  @fits.filter(fit => fit.misfit <= limit).map(fit => fit.hypocentre.point)
 }
 
 fn Search.has_rival(self, best: Fit) -> Bool {
   @contenders(best).any(place => place.distance_to(best.hypocentre.point) >= distinct_km)
 }
 
-// The residuals at a place, with the origin time that suits it best.
-fn residuals_at(models: ByWave<Model>, readings: [Reading], place: Point) -> List<F64> {
-  origins = readings.map(reading => {
-    distance = reading.station.distance_across(place)
-    reading.seconds - rays.first_ray(models.of(reading.wave), place.depth, distance).seconds
-  })
-
-  origin = origins.sum() / F64(origins.size)
-  origins.map(time => time - origin)
-}
-
-fn misfit_at(models: ByWave<Model>, readings: [Reading], place: Point) -> F64 {
-  residuals_at(models, readings, place).sum(time => time * time)
-}
-
 // Every descent runs to the bottom of its valley, and so leaves no rival on the slopes, however
 // gentle they are. But a valley that stays low for a kilometre has to cross this sphere.
 fn Search.has_long_valley(self, best: Fit) -> Bool {
-  limit = best.misfit + @margin()
+  limit = worst_as_good(best.misfit, @readings.size)
   around = Sphere { centre: best.hypocentre.point, radius: distinct_km }
 
   // Large residuals make steep creases, which can hide a deeper hollow.
-  close_call = 100.0 * @margin() + 0.02 * best.misfit
+  close_call = 100.0 * rounding_margin(@readings.size) + 0.02 * best.misfit
   around.has_low_place(close_call, place => misfit_at(@models, @readings, place) - limit)
 }
 
@@ -240,7 +222,7 @@ fn Search.has_twins(self, best: Fit) -> Bool {
 
 // Whether a place's mirror image across the line of stations is its twin. The image is timed as it
 // is, since a descent from there can move on, and leave no twin among the fits.
-fn is_mirrored(models: ByWave<Model>, readings: [Reading], place: Point) -> Bool {
+pub fn is_mirrored(models: ByWave<Model>, readings: [Reading], place: Point) -> Bool {
   gap = Point { ..place - readings[0].station, depth: 0.0 }
 
   // Stations in one place are on every line through it, and this takes the farthest image.
@@ -278,36 +260,13 @@ fn best_outcome(models: ByWave<Model>, readings: [Reading]) -> Outcome {
     or search.has_twins(best)
     or search.has_long_valley(best)
   if is_ambiguous { return :failed(:ambiguous) }
-  :located(best.hypocentre, (best.misfit / F64(readings.size)).sqrt())
-}
-
-fn readings_of(stations: [Station], picks: Picks) -> List<Reading> {
-  picks.list.map(pick => Reading {
-    station: stations[pick.station].point(),
-    wave: pick.wave,
-    seconds: F64(pick.ms) / 1000.0,
-  })
-}
-
-// The root mean square of the residuals at a place, with the origin time that suits it best.
-pub fn rms_of_place(models: ByWave<Model>, stations: [Station], picks: Picks, place: Point) -> F64 {
-  (misfit_at(models, readings_of(stations, picks), place) / F64(picks.list.size)).sqrt()
-}
-
-// Whether a place has a mirror image, 100 m or more away, that gives the same times.
-pub fn has_mirror_twin(
-  models: ByWave<Model>,
-  stations: [Station],
-  picks: Picks,
-  place: Point,
-) -> Bool {
-  is_mirrored(models, readings_of(stations, picks), place)
+  :located(best.hypocentre, rms_of(best.misfit, readings.size))
 }
 
 pub fn locate(models: ByWave<Model>, stations: [Station], picks: Picks) -> Outcome {
   claim (result is :failed(:too_few_stations)) == (picks.list.size < 4 or picks.count(:p) < 3)
   claim if result is :located(found, _) {
-    not has_mirror_twin(models, stations, picks, found.point)
+    not is_mirrored(models, readings_of(stations, picks), found.point)
   }
 
   // Every station that picks anything has one P pick.

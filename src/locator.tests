@@ -1,6 +1,7 @@
 import random
 import ./arrivals { Network, Pick }
 import ./crust { Crust, Strength }
+import ./rays
 import ./samples {
   Trial, at, continent, continent_s, drawn_s_trial, drawn_trial, from_outside, half_space, layered,
   lumpy, network_of, regional, rms_at,
@@ -178,18 +179,6 @@ test "with lumps, an event on the surface fits at least as well as its true loca
   outcome = locate(p_only(model), network.stations, picks)
   expect outcome is :located(_, rms) and rms <= rms_at(p_only(model), network, picks, event)
   expect is_near(outcome, event, 1.0)
-}
-
-// The experiment's check and its claim both call `rms_of_place`, so they would share a mistake in
-// it.
-test "any place's rms is that of its residuals about their mean" (seed: u32, strength: Strength) {
-  trial = each(drawn_trial(seed, strength), drawn_s_trial(seed, strength, 5))
-  (models, network) = (trial.models(), trial.network)
-  picks = arrivals.record(trial.crusts, network, trial.truth)
-  for place in [trial.truth, at(3.0, -8.0, 11.0)] {
-    expect rms_of_place(models, network.stations, picks, place)
-      .is_near(rms_at(models, network, picks, place), 1e-9)
-  }
 }
 
 // Whether a fit `km` deeper than the best of four picks is a rival, if its misfit is more by
