@@ -8,6 +8,7 @@ import ./misfit {
 }
 import ./model { Model }
 import ./sphere { Sphere }
+import ./station_line { StationLine, farthest_station }
 import ./waves { ByWave }
 
 pub table Failure  | reason: Str {
@@ -35,22 +36,6 @@ const twin_seconds = 1e-6
 
 // Two fits that are this near are the same one.
 const same_km = 0.001
-
-// The farthest from the first station to hear the event.
-fn farthest_station(readings: [Reading]) -> Point {
-  first = readings[0].station
-  readings.max_by(reading => reading.station.distance_across(first))?.station
-    else panic("there's a first reading")
-}
-
-// A level step of one kilometre across the line from the first station to the farthest. There's
-// none if they're all in one place.
-fn across_line(readings: [Reading]) -> Point? {
-  line = farthest_station(readings) - readings[0].station
-  length = line.east.hypot(line.north)
-  if length == 0.0 { return none }
-  Point { east: -line.north, north: line.east, depth: 0.0 } / length
-}
 
 // Every fit that has been tried. Layers give the misfit several valleys, and creases at which a
 // descent can stall, so one descent isn't enough.
@@ -165,16 +150,15 @@ fn Search.try_nearby_depths(edit self) {
 // other that's as far from the line. This tries the image, and the surface on each side, and starts
 // again if one of them leads to a better fit.
 fn Search.probe_mirrors(edit self) {
-  first = @readings[0].station
-  sideways = across_line(@readings) else return
+  line = StationLine.through(@readings) else return
   for _ in 0..max_probes {
     before = @best()
     place = before.hypocentre.point
-    offset = (place - first).east * sideways.east + (place - first).north * sideways.north
-    radius = offset.hypot(place.depth)
-    for (side, depth) in [(-offset, place.depth), (-radius, 0.0), (radius, 0.0)] {
-      start = Hypocentre { ..before.hypocentre, point: place + sideways * (side - offset) }
-      @try_start(at_depth(start, depth))
+    radius = line.offset_of(place).hypot(place.depth)
+    epicentre = Point { ..place, depth: 0.0 }
+    (right, left) = (line.at_offset(epicentre, -radius), line.at_offset(epicentre, radius))
+    for point in [line.image_of(place), right, left] {
+      @try_start(Hypocentre { ..before.hypocentre, point })
     }
 
     if not (@best().misfit < before.misfit) { return }
@@ -223,11 +207,9 @@ fn Search.has_twins(self, best: Fit) -> Bool {
 // Whether a place's mirror image across the line of stations is its twin. The image is timed as it
 // is, since a descent from there can move on, and leave no twin among the fits.
 pub fn is_mirrored(models: ByWave<Model>, readings: [Reading], place: Point) -> Bool {
-  gap = Point { ..place - readings[0].station, depth: 0.0 }
-
   // Stations in one place are on every line through it, and this takes the farthest image.
-  aside = across_line(readings).map(sideways => sideways * gap.dot(sideways)) else gap
-  image = place - aside * 2.0
+  image = StationLine.through(readings)?.image_of(place)
+    else (place - Point { ..place - readings[0].station, depth: 0.0 } * 2.0)
   are_apart(place, image)
     and are_alike(residuals_at(models, readings, place), residuals_at(models, readings, image))
 }
