@@ -1,9 +1,10 @@
 // The experiment: record each event through the lumps, and locate it again without them.
 import parallel
+import ./ambiguity { distinct_km }
 import ./arrivals { Network, Picks }
 import ./crust { Crust }
 import ./geometry { Point }
-import ./locator { Failure, Outcome, distinct_km }
+import ./locator { Failure, Outcome }
 import ./misfit { is_rms_as_good, readings_of, rms_of_place }
 import ./model { Model }
 import ./waves { ByWave }
@@ -41,7 +42,7 @@ fn relocate(crusts: ByWave<Crust>, models: ByWave<Model>, network: Network, trut
   if outcome is :located(found, rms) {
     readings = readings_of(network.stations, picks)
     true_rms = rms_of_place(models, readings, truth)
-    is_mirrored = locator.is_mirrored(models, readings, truth)
+    is_mirrored = ambiguity.is_mirrored(models, readings, truth)
     if objection(rms, true_rms, found.point.distance_to(truth), is_mirrored) is some(failure) {
       outcome = :failed(failure)
     }
@@ -82,7 +83,7 @@ pub fn run(crusts: ByWave<Crust>, network: Network, truths: [Point]) -> List<Eve
     if event.outcome is :located(found, rms) {
       readings = readings_of(network.stations, event.picks)
       true_rms = rms_of_place(plain_models(crusts), readings, event.truth)
-      is_mirrored = locator.is_mirrored(plain_models(crusts), readings, event.truth)
+      is_mirrored = ambiguity.is_mirrored(plain_models(crusts), readings, event.truth)
       is_fair(rms, true_rms, found.point.distance_to(event.truth), is_mirrored)
     }
   }

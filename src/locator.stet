@@ -1,13 +1,11 @@
 // Locates an event from its picks and each wave's plain model. It's told nothing of the lumps, of
 // the true location or of the origin time.
+import ./ambiguity { distinct_km, is_ambiguous, is_mirrored }
 import ./arrivals { Picks, Station }
 import ./geiger { DepthRule, Fit, Hypocentre }
-import ./geometry { Point, golden_angle, to_micrometre }
-import ./misfit {
-  Reading, misfit_at, readings_of, residuals_at, rms_of, rounding_margin, worst_as_good,
-}
+import ./geometry { Point, golden_angle }
+import ./misfit { Reading, readings_of, rms_of }
 import ./model { Model }
-import ./sphere { Sphere }
 import ./station_line { StationLine, farthest_station }
 import ./waves { ByWave }
 
@@ -26,13 +24,6 @@ const least_picks = 4
 
 // Two stations are always in a line, whatever they pick.
 const least_stations = 3
-
-// Two fits that are this far apart are different answers.
-pub const distinct_km = 1.0
-
-// So are two that are only this far apart, if their times agree to a microsecond.
-const twin_km = 0.1
-const twin_seconds = 1e-6
 
 // Two fits that are this near are the same one.
 const same_km = 0.001
@@ -165,67 +156,6 @@ fn Search.probe_mirrors(edit self) {
   }
 }
 
-// The places that fit so nearly as well as `best` that rounding the picks could decide between
-// them.
-fn Search.contenders(self, best: Fit) -> List<Point> {
-  limit = worst_as_good(best.misfit, @readings.size)
-  @fits.filter(fit => fit.misfit <= limit).map(fit => fit.hypocentre.point)
-}
-
-fn Search.has_rival(self, best: Fit) -> Bool {
-  @contenders(best).any(place => place.distance_to(best.hypocentre.point) >= distinct_km)
-}
-
-// Every descent runs to the bottom of its valley, and so leaves no rival on the slopes, however
-// gentle they are. But a valley that stays low for a kilometre has to cross this sphere.
-fn Search.has_long_valley(self, best: Fit) -> Bool {
-  limit = worst_as_good(best.misfit, @readings.size)
-  around = Sphere { centre: best.hypocentre.point, radius: distinct_km }
-
-  // Large residuals make steep creases, which can hide a deeper hollow.
-  close_call = 100.0 * rounding_margin(@readings.size) + 0.02 * best.misfit
-  around.has_low_place(close_call, place => misfit_at(@models, @readings, place) - limit)
-}
-
-// Whether two of the contenders give the same times, so that not even exact picks could decide
-// between them. The best fit needn't be one of the two, since rounding can favour a place nearby.
-fn Search.has_twins(self, best: Fit) -> Bool {
-  places = @contenders(best)
-
-  // Usually they're all in one spot, and none need be timed.
-  if places.all(place => place.distance_to(best.hypocentre.point) < twin_km / 2.0) { return false }
-  residuals = places.map(place => residuals_at(@models, @readings, place))
-  for i in 0..places.size {
-    for j in 0..i {
-      if are_apart(places[i], places[j]) and are_alike(residuals[i], residuals[j]) { return true }
-    }
-  }
-
-  false
-}
-
-// Whether a place's mirror image across the line of stations is its twin. The image is timed as it
-// is, since a descent from there can move on, and leave no twin among the fits.
-pub fn is_mirrored(models: ByWave<Model>, readings: [Reading], place: Point) -> Bool {
-  // Stations in one place are on every line through it, and this takes the farthest image.
-  image = StationLine.through(readings)?.image_of(place)
-    else (place - Point { ..place - readings[0].station, depth: 0.0 } * 2.0)
-  are_apart(place, image)
-    and are_alike(residuals_at(models, readings, place), residuals_at(models, readings, image))
-}
-
-fn are_apart(place: Point, other: Point) -> Bool {
-  to_micrometre(place.distance_to(other)) >= twin_km
-}
-
-fn are_alike(times: [F64], others: [F64]) -> Bool {
-  for i, time in times {
-    if (time - others[i]).abs() > twin_seconds { return false }
-  }
-
-  true
-}
-
 fn best_outcome(models: ByWave<Model>, readings: [Reading]) -> Outcome {
   var search = Search { models, readings }
   search.try_spiral()
@@ -237,11 +167,7 @@ fn best_outcome(models: ByWave<Model>, readings: [Reading]) -> Outcome {
 
   best = search.best()
   if not best.is_settled { return :failed(:no_convergence) }
-  is_ambiguous = search.has_rival(best)
-    or is_mirrored(models, readings, best.hypocentre.point)
-    or search.has_twins(best)
-    or search.has_long_valley(best)
-  if is_ambiguous { return :failed(:ambiguous) }
+  if is_ambiguous(models, readings, search.fits, best) { return :failed(:ambiguous) }
   :located(best.hypocentre, rms_of(best.misfit, readings.size))
 }
 
