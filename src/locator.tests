@@ -1,6 +1,7 @@
 import random
 import ./arrivals { Network, Pick }
 import ./crust { Crust, Strength }
+import ./geometry { Point }
 import ./rays
 import ./samples {
   Trial, at, continent, continent_s, drawn_s_trial, drawn_trial, from_outside, half_space, layered,
