@@ -1,6 +1,6 @@
 import ./samples {
-  Trial, at, continent, drawn_s_trial, drawn_trial, failed, layered, lumpy, network_of, regional,
-  relocated, rms_at,
+  Trial, at, continent, drawn_trial, failed, layered, lumpy, network_of, regional, relocated,
+  rms_at,
 }
 import ./waves { p_only }
 
@@ -81,8 +81,8 @@ fn expect_to_come_back(trial: Trial) {
 }
 
 test "with no lumps, an event in a drawn study comes back or is reported" (seed: u32) {
-  expect_to_come_back(drawn_trial(seed, 0))
-  expect_to_come_back(drawn_s_trial(seed, 0, 0))
+  expect_to_come_back(drawn_trial(seed, 0, has_s: false))
+  expect_to_come_back(drawn_trial(seed, 0, has_s: true))
 }
 
 type Step = Int where -3 <= it <= 3
@@ -104,7 +104,7 @@ test "an answer in a drawn study has the rms that it says, and fits as well as t
   strength: crust.Strength,
   s_strength: crust.Strength,
 ) {
-  trial = each(drawn_trial(seed, strength), drawn_s_trial(seed, strength, s_strength))
+  trial = drawn_trial(seed, strength, has_s: each(false, true), s_strength: s_strength)
   event = run_trial(trial)
   if event.outcome is :located(found, rms) {
     true_rms = rms_at(trial.models(), trial.network, event.picks, trial.truth)
@@ -140,7 +140,7 @@ fn beside_a_line(drawn: Trial, scale: F64, along: Point) -> Trial {
 // A place that's 50 m from the line is 100 m from its image. Lumps give the true location's image
 // other times, so that only counts without them. Returns whether the event was relocated.
 fn expect_no_side_chosen(seed: Int, strength: crust.Strength, has_s: Bool) -> Bool {
-  drawn = if has_s { drawn_s_trial(seed, strength, strength) } else { drawn_trial(seed, strength) }
+  drawn = drawn_trial(seed, strength, has_s)
   along = [at(1.0, 0.0, 0.0), at(0.0, 1.0, 0.0), at(0.6, -0.8, 0.0)][seed % 3]
   trial = beside_a_line(drawn, [0.02, 1.0][seed % 2], along)
   :located(found, _) = run_trial(trial).outcome else return false
@@ -174,12 +174,7 @@ test "in drawn studies, the search needs no correcting, and relocates most event
   has_s = each(false, true)
   var relocated_count = 0
   for seed in 0..100 {
-    trial = if has_s {
-      drawn_s_trial(seed, strength, strength)
-    } else {
-      drawn_trial(seed, strength)
-    }
-
+    trial = drawn_trial(seed, strength, has_s)
     event = run_trial(trial)
     expect event.outcome == locator.locate(trial.models(), trial.network.stations, event.picks)
     if event.outcome is :located(_, rms) {

@@ -4,17 +4,19 @@ import ./crust { Crust, Strength }
 import ./geometry { Point }
 import ./rays
 import ./samples {
-  Trial, at, continent, continent_s, drawn_s_trial, drawn_trial, from_outside, half_space, layered,
-  lumpy, network_of, regional, rms_at,
+  Trial, at, continent, continent_s, drawn_trial, from_outside, half_space, layered, lumpy,
+  network_of, regional, rms_at,
 }
 import ./waves { p_only }
 
-fn relocate(model: Model, network: Network, event: Point, strength: Strength = 0) -> Outcome {
-  locate(
-    p_only(model),
-    network.stations,
-    arrivals.record(p_only(lumpy(model, strength)), network, event),
-  )
+fn relocate(
+  models: ByWave<Model>,
+  network: Network,
+  event: Point,
+  strength: Strength = 0,
+) -> Outcome {
+  picks = arrivals.record(models.map(plain => lumpy(plain, strength)), network, event)
+  locate(models, network.stations, picks)
 }
 
 fn is_near(outcome: Outcome, event: Point, km: F64) -> Bool {
@@ -26,17 +28,17 @@ fn with_slow_layer() -> Model { layered([(0.0, 5), (6.0, 6.2), (12.0, 5.5), (22.
 test "with no lumps, events inside a network come back to where they were" {
   model = each(half_space(), continent(), with_slow_layer())
   event = at(each(-30.0, 25.0), each(-20.0, 35.0), each(8.0, 14.0, 27.0, 45.0))
-  expect is_near(relocate(model, regional(), event), event, 0.1)
+  expect is_near(relocate(p_only(model), regional(), event), event, 0.1)
 }
 
 test "events on the surface, on a boundary and under a station come back too" {
   event = each(at(5.0, 7.0, 0.0), at(-10.0, 20.0, 16.0), at(2.0, 5.0, 9.0), at(2.0, 5.0, 0.0))
-  expect is_near(relocate(continent(), regional(), event), event, 0.1)
+  expect is_near(relocate(p_only(continent()), regional(), event), event, 0.1)
 }
 
 test "with no lumps, no event is put in the wrong place" (east: i8, north: i8, depth: u8) {
   event = at(F64(east), F64(north), F64(depth) / 5.0)
-  outcome = relocate(continent(), regional(), event)
+  outcome = relocate(p_only(continent()), regional(), event)
   expect outcome is :failed(:ambiguous) or is_near(outcome, event, 1.0)
 }
 
@@ -71,7 +73,7 @@ test "with no lumps and no rounding, an event comes back to within 100 m or is r
   has_s = each(false, true)
   var relocated_count = 0
   for seed in 0..60 {
-    trial = if has_s { drawn_s_trial(seed, 0, 0) } else { drawn_trial(seed, 0) }
+    trial = drawn_trial(seed, 0, has_s)
     (models, readings, truth) = exact_study(trial, stretch)
     if best_outcome(models, readings) is :located(found, _) {
       expect found.point.distance_to(truth) < 0.1
@@ -102,7 +104,7 @@ test "a narrow valley in the misfit isn't missed" {
     ),
     (network_of([(24.1, 40.3), (-13.9, -32.1), (-52.0, 39.1), (37.8, 33.0)]), at(107.7, 37.5, 7.2)),
   )
-  outcome = relocate(continent(), network, event)
+  outcome = relocate(p_only(continent()), network, event)
   expect outcome is :failed(:ambiguous) or is_near(outcome, event, 1.0)
 }
 
@@ -111,12 +113,12 @@ test "few picks get a wider search" {
   model = layered([(0.0, 4.62), (10.3, 5.87), (11.8, 6.01), (25.7, 7.14)])
   network = network_of([(7.4, -2.8), (6.3, -3.4), (-5.5, 6.8), (-2.0, 9.4), (-5.6, -2.4)])
   event = at(-13.2, -2.85, 10.0)
-  expect is_near(relocate(model, network, event), event, 1.0)
+  expect is_near(relocate(p_only(model), network, event), event, 1.0)
 }
 
 // With only 32 starts, this was put 7 km from where it was.
 test "three stations get the wider search, though they make six picks" {
-  (models, readings, truth) = exact_study(drawn_s_trial(439, 0, 0), at(1.0, 1.0, 1.0))
+  (models, readings, truth) = exact_study(drawn_trial(439, 0, has_s: true), at(1.0, 1.0, 1.0))
   expect readings.size == 6 and is_near(best_outcome(models, readings), truth, 0.1)
 }
 
@@ -141,7 +143,7 @@ test "a shallow event outside the network comes back" {
       at(-24.45, 38.85, 0.0),
     ),
   )
-  expect is_near(relocate(model, network, event), event, 0.1)
+  expect is_near(relocate(p_only(model), network, event), event, 0.1)
 }
 
 test "with lumps, no place on a grid around the event fits better than the answer" {
@@ -214,7 +216,7 @@ test "in a drawn study, no place a kilometre from an answer fits as well" (
   seed: u32,
   strength: Strength,
 ) {
-  trial = each(drawn_trial(seed, strength), drawn_s_trial(seed, strength, strength))
+  trial = drawn_trial(seed, strength, has_s: each(false, true))
   _ = expect_no_rival_around(trial)
 }
 
@@ -224,12 +226,7 @@ test "outside a network, no place a kilometre from an answer fits as well" {
   (strength, has_s) = (crust.Percent(each(0, 5)), each(false, true))
   var relocated_count = 0
   for seed in 0..50 {
-    trial = if has_s {
-      drawn_s_trial(seed, strength, strength)
-    } else {
-      drawn_trial(seed, strength)
-    }
-
+    trial = drawn_trial(seed, strength, has_s)
     if expect_no_rival_around(from_outside(trial, seed)) { relocated_count += 1 }
   }
 
@@ -269,8 +266,8 @@ test "it takes four stations" {
   stations = network_of([(0.0, 2.0), (30.0, 0.0), (-20.0, 25.0), (-15.0, -30.0)]).stations
   event = at(3.0, 4.0, 10.0)
   fewer = Network { stations: stations.first_items(each(0..4)) }
-  expect relocate(half_space(), fewer, event) == :failed(:too_few_stations)
-  expect is_near(relocate(half_space(), Network { stations }, event), event, 0.1)
+  expect relocate(p_only(half_space()), fewer, event) == :failed(:too_few_stations)
+  expect is_near(relocate(p_only(half_space()), Network { stations }, event), event, 0.1)
 }
 
 test "stations in a line, in a ring or in one place leave the location ambiguous" {
@@ -287,22 +284,22 @@ test "stations in a line, in a ring or in one place leave the location ambiguous
     network_of([(1.0, 1.0), (1.0, 1.0), (1.0, 1.0), (1.0, 1.0)]),
   )
   model = each(half_space(), continent())
-  expect relocate(model, network, at(0.0, 12.0, 10.0)) == :failed(:ambiguous)
+  expect relocate(p_only(model), network, at(0.0, 12.0, 10.0)) == :failed(:ambiguous)
 }
 
 test "if every pick is the same head wave, depth can't be told from origin time" {
-  expect relocate(continent(), regional(), at(25.0, 15.0, 1.0)) == :failed(:ambiguous)
+  expect relocate(p_only(continent()), regional(), at(25.0, 15.0, 1.0)) == :failed(:ambiguous)
 }
 
 test "that's so even if the layer above the head wave is less than a kilometre thick" {
   model = layered([(0.0, 4.5), (each(0.3, 0.9), 6)])
-  expect relocate(model, regional(), at(30.0, 0.0, 0.1), each(crust.Percent(0), 0.01))
+  expect relocate(p_only(model), regional(), at(30.0, 0.0, 0.1), each(crust.Percent(0), 0.01))
     == :failed(:ambiguous)
 }
 
 test "a short line of stations leaves the location ambiguous, as a long one does" {
   network = network_of([(-0.6, 0.0), (-0.3, 0.0), (0.0, 0.0), (0.3, 0.0), (0.6, 0.0)])
-  expect relocate(half_space(), network, at(0.1, 0.3, 0.3), each(crust.Percent(0), 2))
+  expect relocate(p_only(half_space()), network, at(0.1, 0.3, 0.3), each(crust.Percent(0), 2))
     == :failed(:ambiguous)
 }
 
@@ -311,7 +308,7 @@ test "a short line of stations leaves the location ambiguous, as a long one does
 test "a line of stations never chooses a side" {
   set_time_limit(120s)
   for seed in List.filled_by(40, i => i) + [1091] {
-    trial = drawn_trial(seed, 5)
+    trial = drawn_trial(seed, 5, has_s: false)
     network = network_of(trial.network.stations.map(station => (station.east, station.east)))
     picks = arrivals.record(trial.crusts, network, trial.truth)
     if locate(trial.models(), network.stations, picks) is :located(found, _) {
@@ -333,28 +330,23 @@ test "picks of a plane wave send the search away without end" {
 
 fn continent_waves() -> ByWave<Model> { ByWave { p: continent(), s: continent_s() } }
 
-fn relocate_with_s(models: ByWave<Model>, network: Network, event: Point) -> Outcome {
-  picks = arrivals.record(models.map(plain => lumpy(plain, 0)), network, event)
-  locate(models, network.stations, picks)
-}
-
 test "S ties down the depth where every P pick is the same head wave" {
   event = at(25.0, 15.0, 1.0)
-  expect is_near(relocate_with_s(continent_waves(), regional(), event), event, 0.1)
+  expect is_near(relocate(continent_waves(), regional(), event), event, 0.1)
 }
 
 test "with S, it takes four picks from three stations" {
   var network = network_of([(0.0, 2.0), (30.0, 0.0), (-20.0, 25.0)])
   (models, event) = (ByWave { p: half_space(), s: layered([(0.0, 2.9)]) }, at(3.0, 8.0, 10.0))
-  expect relocate_with_s(models, Network { stations: network.stations.first_items(2) }, event)
+  expect relocate(models, Network { stations: network.stations.first_items(2) }, event)
     == :failed(:too_few_stations)
   for edit station in network.stations[1..] { station.is_p_only = true }
-  expect is_near(relocate_with_s(models, network, event), event, 0.1)
+  expect is_near(relocate(models, network, event), event, 0.1)
 
   // Under layers, a place at 2.5 km fits those four picks just as well.
-  expect relocate_with_s(continent_waves(), network, event) == :failed(:ambiguous)
+  expect relocate(continent_waves(), network, event) == :failed(:ambiguous)
   network.stations[0].is_p_only = true
-  expect relocate_with_s(models, network, event) == :failed(:too_few_stations)
+  expect relocate(models, network, event) == :failed(:too_few_stations)
 }
 
 test "S can't choose a side of a line of stations, or a bearing from one place" {
@@ -364,19 +356,19 @@ test "S can't choose a side of a line of stations, or a bearing from one place" 
     network_of([(0.0, 0.0), (0.0, 0.0), (16.0 * km, 0.0)]),
     network_of([(0.0, 0.0), (0.0, 0.0), (0.0, 0.0)]),
   )
-  expect relocate_with_s(continent_waves(), network, at(0.0, 9.6, 7.2) * km) == :failed(:ambiguous)
+  expect relocate(continent_waves(), network, at(0.0, 9.6, 7.2) * km) == :failed(:ambiguous)
 }
 
 // In each of these, the search came within a metre of the mirror image before it got right to it.
 test "a short line of stations that pick S doesn't choose a side" {
-  trial = drawn_s_trial(each(8902, 10_721, 14_965, 15_378, 17_359), 0, 0)
+  trial = drawn_trial(each(8902, 10_721, 14_965, 15_378, 17_359), 0, has_s: true)
   (models, readings, _) = exact_study(trial, at(0.02, 0.0, 0.02))
   expect best_outcome(models, readings) == :failed(:ambiguous)
 }
 
 // A search that didn't try nearby depths put these from 116 m to 785 m from where they were.
 test "in a mine, a second fit that's a little deeper or shallower isn't missed" {
-  trial = drawn_s_trial(each(7851, 8356, 54_306, 71_721), 0, 0)
+  trial = drawn_trial(each(7851, 8356, 54_306, 71_721), 0, has_s: true)
   (models, readings, truth) = exact_study(trial, at(0.02, 0.02, 0.02))
   outcome = best_outcome(models, readings)
   expect outcome is :failed(:ambiguous) or is_near(outcome, truth, 0.1)

@@ -1,10 +1,10 @@
 import ./crust { Strength }
-import ./samples { at, drawn_s_trial, drawn_trial, rms_at }
+import ./samples { at, drawn_trial, rms_at }
 
 // The experiment's check and its claim both call `rms_of_place`, so they would share a mistake in
 // it.
 test "any place's rms is that of its residuals about their mean" (seed: u32, strength: Strength) {
-  trial = each(drawn_trial(seed, strength), drawn_s_trial(seed, strength, 5))
+  trial = drawn_trial(seed, strength, has_s: each(false, true), s_strength: 5)
   (models, network) = (trial.models(), trial.network)
   picks = arrivals.record(trial.crusts, network, trial.truth)
   for place in [trial.truth, at(3.0, -8.0, 11.0)] {

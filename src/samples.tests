@@ -75,6 +75,7 @@ pub fn regional() -> Network {
   ])
 }
 
+// A study of one event.
 pub data Trial { crusts: ByWave<Crust>, network: Network, truth: Point }
 
 pub fn Trial.models(self) -> ByWave<Model> { @crusts.map(crust => crust.model) }
@@ -91,9 +92,9 @@ fn drawn_model(edit rng: random.Rng) -> Model {
   Model(layers, 2)
 }
 
-// A study of one event. It leans toward the hard ones: few stations, an event outside the network,
-// and one on the surface or on a boundary.
-pub fn drawn_trial(seed: Int, strength: Strength) -> Trial {
+// It leans toward the hard studies: few stations, an event outside the network, and one on the
+// surface or on a boundary.
+fn drawn_p_trial(seed: Int, strength: Strength) -> Trial {
   var rng = random.new(seed)
   model = drawn_model(edit rng)
   reach = [100, 300, 600][rng.below(3)]
@@ -115,8 +116,8 @@ pub fn drawn_trial(seed: Int, strength: Strength) -> Trial {
 
 // The same study with S, and often with a station fewer. In half of them, S is the same share of P
 // in every layer, so that its rays are P's and tell the locator less.
-pub fn drawn_s_trial(seed: Int, strength: Strength, s_strength: Strength) -> Trial {
-  var trial = drawn_trial(seed, strength), rng = random.new(-1 - seed)
+fn with_drawn_s(take trial: Trial, seed: Int, s_strength: Strength) -> Trial {
+  var rng = random.new(-1 - seed)
   (percent, spread) = (rng.between(50, 65), 15 * rng.below(2))
   layers = trial.crusts.p.model.layers.map(layer => Layer {
     top: layer.top,
@@ -132,6 +133,17 @@ pub fn drawn_s_trial(seed: Int, strength: Strength, s_strength: Strength) -> Tri
   }
 
   trial
+}
+
+// As on the command line, S has P's strength unless it's given its own.
+pub fn drawn_trial(
+  seed: Int,
+  strength: Strength,
+  has_s: Bool,
+  s_strength: Strength? = none,
+) -> Trial {
+  trial = drawn_p_trial(seed, strength)
+  if has_s { with_drawn_s(trial, seed, s_strength else strength) } else { trial }
 }
 
 // The same study with its network shrunk to under 40 km wide, and its event up to 100 km each way.
