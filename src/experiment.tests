@@ -117,23 +117,9 @@ test "an answer in a drawn study has the rms that it says, and fits as well as t
 // A drawn study that's shrunk by `scale`, with its stations on a line through the origin, and its
 // event up to 400 m to one side. `along` is a kilometre of that line.
 fn beside_a_line(drawn: Trial, scale: F64, along: Point) -> Trial {
-  var trial = copy drawn
-  trial.crusts = drawn.crusts.map(crust => Crust {
-    ..crust,
-    model: samples.with_depths_scaled(crust.model, scale),
-  })
-
-  for edit station in trial.network.stations {
-    station.north = station.east * scale * along.north
-    station.east = station.east * scale * along.east
-  }
-
+  var trial = drawn.scaled(scale, scale).lined_up(along)
   aside = at(-along.north, along.east, 0.0) * (drawn.truth.north / 225.0)
-  trial.truth = Point {
-    ..along * (drawn.truth.east * scale) + aside,
-    depth: drawn.truth.depth * scale,
-  }
-
+  trial.truth = Point { ..along * trial.truth.east + aside, depth: trial.truth.depth }
   trial
 }
 

@@ -42,41 +42,42 @@ test "with no lumps, no event is put in the wrong place" (east: i8, north: i8, d
   expect outcome is :failed(:ambiguous) or is_near(outcome, event, 1.0)
 }
 
-// A drawn study that's stretched along each axis, with times that aren't rounded.
-fn exact_study(trial: Trial, stretch: Point) -> (ByWave<Model>, List<Reading>, Point) {
-  models = trial.models().map(plain => samples.with_depths_scaled(plain, stretch.depth))
-  truth = at(
-    trial.truth.east * stretch.east,
-    trial.truth.north * stretch.east,
-    trial.truth.depth * stretch.depth,
-  )
+type Layout = as_drawn | thin_layers | mine | short_line
 
-  readings = arrivals.record(trial.crusts, trial.network, trial.truth).list.map(pick => {
-    station = trial.network.stations[pick.station]
-    place = at(station.east * stretch.east, station.north * stretch.north, 0.0)
-    ray = rays.first_ray(models.of(pick.wave), truth.depth, truth.distance_across(place))
-    Reading { station: place, wave: pick.wave, seconds: ray.seconds }
+fn laid_out(take trial: Trial, layout: Layout) -> Trial {
+  match layout {
+    :as_drawn => trial
+    :thin_layers => trial.scaled(across: 1.0, down: 0.05)
+    :mine => trial.scaled(across: 0.02, down: 0.02)
+    :short_line => trial.scaled(across: 0.02, down: 0.02).lined_up(at(1.0, 0.0, 0.0))
+  }
+}
+
+// A study's picks with no lumps, and with times that aren't rounded.
+fn exact_readings(trial: Trial) -> List<Reading> {
+  (models, truth) = (trial.models(), trial.truth)
+  readings = arrivals.record(trial.crusts, trial.network, truth).list.map(pick => {
+    station = trial.network.stations[pick.station].point()
+    ray = rays.first_ray(models.of(pick.wave), truth.depth, truth.distance_across(station))
+    Reading { station, wave: pick.wave, seconds: ray.seconds }
   })
 
-  (models, readings.sorted_by(reading => reading.seconds), truth)
+  readings.sorted_by(reading => reading.seconds)
 }
+
+fn relocate_exactly(trial: Trial) -> Outcome { best_outcome(trial.models(), exact_readings(trial)) }
 
 // Any error that's left is the tool's own. The counts show that it doesn't just refuse every event.
 test "with no lumps and no rounding, an event comes back to within 100 m or is reported" {
   set_time_limit(120s)
-  (stretch, least_relocated) = each(
-    (at(1.0, 1.0, 1.0), 45),     // as drawn
-    (at(1.0, 1.0, 0.05), 5),     // thin layers
-    (at(0.02, 0.02, 0.02), 40),  // a mine
-    (at(0.02, 0.0, 0.02), 0),    // a short line of stations
-  )
+  (layout, least_relocated) =
+    each((Layout.as_drawn, 45), (:thin_layers, 5), (:mine, 40), (:short_line, 0))
   has_s = each(false, true)
   var relocated_count = 0
   for seed in 0..60 {
-    trial = drawn_trial(seed, 0, has_s)
-    (models, readings, truth) = exact_study(trial, stretch)
-    if best_outcome(models, readings) is :located(found, _) {
-      expect found.point.distance_to(truth) < 0.1
+    trial = laid_out(drawn_trial(seed, 0, has_s), layout)
+    if relocate_exactly(trial) is :located(found, _) {
+      expect found.point.distance_to(trial.truth) < 0.1
       relocated_count += 1
     }
   }
@@ -118,8 +119,8 @@ test "few picks get a wider search" {
 
 // With only 32 starts, this was put 7 km from where it was.
 test "three stations get the wider search, though they make six picks" {
-  (models, readings, truth) = exact_study(drawn_trial(439, 0, has_s: true), at(1.0, 1.0, 1.0))
-  expect readings.size == 6 and is_near(best_outcome(models, readings), truth, 0.1)
+  trial = drawn_trial(439, 0, has_s: true)
+  expect exact_readings(trial).size == 6 and is_near(relocate_exactly(trial), trial.truth, 0.1)
 }
 
 // A search with no scan of the distance put these 32 km and 3 km from where they were.
@@ -308,10 +309,9 @@ test "a short line of stations leaves the location ambiguous, as a long one does
 test "a line of stations never chooses a side" {
   set_time_limit(120s)
   for seed in List.filled_by(40, i => i) + [1091] {
-    trial = drawn_trial(seed, 5, has_s: false)
-    network = network_of(trial.network.stations.map(station => (station.east, station.east)))
-    picks = arrivals.record(trial.crusts, network, trial.truth)
-    if locate(trial.models(), network.stations, picks) is :located(found, _) {
+    trial = drawn_trial(seed, 5, has_s: false).lined_up(at(1.0, 1.0, 0.0))
+    picks = arrivals.record(trial.crusts, trial.network, trial.truth)
+    if locate(trial.models(), trial.network.stations, picks) is :located(found, _) {
       expect (found.point.east - found.point.north).abs() / 2.0.sqrt() < 0.05
     }
   }
@@ -362,14 +362,12 @@ test "S can't choose a side of a line of stations, or a bearing from one place" 
 // In each of these, the search came within a metre of the mirror image before it got right to it.
 test "a short line of stations that pick S doesn't choose a side" {
   trial = drawn_trial(each(8902, 10_721, 14_965, 15_378, 17_359), 0, has_s: true)
-  (models, readings, _) = exact_study(trial, at(0.02, 0.0, 0.02))
-  expect best_outcome(models, readings) == :failed(:ambiguous)
+  expect relocate_exactly(laid_out(trial, :short_line)) == :failed(:ambiguous)
 }
 
 // A search that didn't try nearby depths put these from 116 m to 785 m from where they were.
 test "in a mine, a second fit that's a little deeper or shallower isn't missed" {
-  trial = drawn_trial(each(7851, 8356, 54_306, 71_721), 0, has_s: true)
-  (models, readings, truth) = exact_study(trial, at(0.02, 0.02, 0.02))
-  outcome = best_outcome(models, readings)
-  expect outcome is :failed(:ambiguous) or is_near(outcome, truth, 0.1)
+  trial = laid_out(drawn_trial(each(7851, 8356, 54_306, 71_721), 0, has_s: true), :mine)
+  outcome = relocate_exactly(trial)
+  expect outcome is :failed(:ambiguous) or is_near(outcome, trial.truth, 0.1)
 }

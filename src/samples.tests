@@ -16,7 +16,7 @@ pub fn layered(layers: [(Depth, RockVelocity)], floor: RockVelocity = 1) -> Mode
   Model(layers.map(((top, velocity)) => Layer { top, velocity }), floor)
 }
 
-pub fn with_depths_scaled(model: Model, scale: F64) -> Model {
+fn with_depths_scaled(model: Model, scale: F64) -> Model {
   layered(model.layers.map(layer => (layer.top * scale, layer.velocity)), model.floor) catch e {
     panic("{e.message}")
   }
@@ -79,6 +79,29 @@ pub fn regional() -> Network {
 pub data Trial { crusts: ByWave<Crust>, network: Network, truth: Point }
 
 pub fn Trial.models(self) -> ByWave<Model> { @crusts.map(crust => crust.model) }
+
+// The same study with its epicentre and stations scaled by `across`, and its depths by `down`.
+pub fn Trial.scaled(take self, across: F64, down: F64) -> Trial {
+  @crusts = @crusts.map(crust => Crust { ..crust, model: with_depths_scaled(crust.model, down) })
+  @truth = at(@truth.east * across, @truth.north * across, @truth.depth * down)
+  for edit station in @network.stations {
+    station.east *= across
+    station.north *= across
+  }
+
+  self
+}
+
+// Puts the stations on a line through the origin, each as many steps `along` it as it was
+// kilometres east. The event stays where it was, so that it has a mirror image.
+pub fn Trial.lined_up(take self, along: Point) -> Trial {
+  for edit station in @network.stations {
+    station.north = station.east * along.north
+    station.east *= along.east
+  }
+
+  self
+}
 
 // From one layer to six. About one in four is slower than the one above it.
 fn drawn_model(edit rng: random.Rng) -> Model {
