@@ -47,26 +47,16 @@ test objection {
 
 fn run_trial(trial: Trial) -> Event { run(trial.crusts, trial.network, [trial.truth])[0] }
 
-// The search alone puts these 28.7 km and 1.5 km from where they were. The first is in a notch in
-// the misfit, beside a plain where every pick is the same head wave.
+// The locator alone puts these 1.1 km and 18 km from where they were.
 test "an answer is ambiguous if the true location is a rival that the search missed" {
-  (model, network, truth) = each(
-    (
-      continent(),
-      network_of([(-38.0, -31.0), (-43.0, -24.0), (4.0, -45.0), (-44.0, 31.0)]),
-      at(60.0, 60.0, 20.0),
-    ),
-    (
-      layered([(0.0, 3.66), (12.1, 4.44)]),
-      network_of([(-25.0, -6.2), (-36.6, 0.2), (-53.4, 17.0), (11.2, 9.7)]),
-      at(-85.65, 22.8, 15.9),
-    ),
-  )
-  expect run_trial(Trial { crusts: p_only(lumpy(model, 0)), network, truth }).outcome
-    == :failed(:ambiguous)
+  trial = drawn_trial(each(34_936, 235_928), 0, has_s: false)
+  event = run_trial(trial)
+  alone = locator.locate(trial.models(), trial.network.stations, event.picks)
+  expect alone is :located(found, _) and found.point.distance_to(trial.truth) > 1.0
+  expect event.outcome == :failed(:ambiguous)
 }
 
-// The search alone puts it 1.6 km from where it was, with an rms of 5 ms.
+// The locator alone puts it 1.6 km from where it was, with an rms of 5 ms.
 test "an answer that fits worse than the true location is reported as a miss" {
   model = layered([(0.0, 5.02), (9.5, 6.25), (23.6, 6.43), (25.5, 6.41), (28.9, 6.67)])
   network = network_of([(28.1, -10.9), (19.0, -17.4), (17.4, -15.9), (-9.5, 5.9)])
@@ -123,8 +113,9 @@ fn beside_a_line(drawn: Trial, scale: F64, along: Point) -> Trial {
   trial
 }
 
-// A place that's 50 m from the line is 100 m from its image. Lumps give the true location's image
-// other times, so that only counts without them. Returns whether the event was relocated.
+// A place that's 50 m from the line is 100 m from its image. The true location's image only counts
+// if that fits the picks as well, which is only sure with no lumps. Returns whether the event was
+// relocated.
 fn expect_no_side_chosen(seed: Int, strength: crust.Strength, has_s: Bool) -> Bool {
   drawn = drawn_trial(seed, strength, has_s)
   along = [at(1.0, 0.0, 0.0), at(0.0, 1.0, 0.0), at(0.6, -0.8, 0.0)][seed % 3]
@@ -140,8 +131,8 @@ test "no event is relocated 100 m or more from its mirror image" (seed: u32) {
   _ = expect_no_side_chosen(seed, crust.Percent(each(0, 5)), each(false, true))
 }
 
-// In the last four studies, the search comes within a metre of the image before it gets right to
-// it. The count shows that an answer on the line itself is still given.
+// In the last four studies, the search leaves a fit within a metre of the image, which mustn't be
+// taken for the image itself. The count shows that an answer on the line is still given.
 test "long and short lines of stations only relocate events that have no mirror image" {
   set_time_limit(120s)
   (strength, has_s) = (crust.Percent(each(0, 5)), each(false, true))

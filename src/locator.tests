@@ -85,8 +85,14 @@ test "with no lumps and no rounding, an event comes back to within 100 m or is r
   expect relocated_count >= least_relocated
 }
 
-// A search with fewer starts put each of these more than 5 km from where it was.
+// A spiral of eight starts would put these 62 km, 8 km and 34 km from where they were.
 test "a narrow valley in the misfit isn't missed" {
+  trial = drawn_trial(each(7539, 8489, 17_167), 0, has_s: false)
+  outcome = relocate(trial.models(), trial.network, trial.truth)
+  expect outcome is :failed(:ambiguous) or is_near(outcome, trial.truth, 1.0)
+}
+
+test "an event outside a sparse network comes back or is ambiguous" {
   (network, event) = each(
     (
       network_of([(30.3, 56.7), (-26.4, 50.3), (-52.1, -14.4), (-49.6, 32.8), (44.7, 28.2)]),
@@ -109,21 +115,21 @@ test "a narrow valley in the misfit isn't missed" {
   expect outcome is :failed(:ambiguous) or is_near(outcome, event, 1.0)
 }
 
-// With only the 32 starts that more picks get, this was put 2.6 km from where it was.
-test "few picks get a wider search" {
+// With only the 32 starts that more stations get, this would be put 2.6 km from where it was.
+test "few stations get a wider search" {
   model = layered([(0.0, 4.62), (10.3, 5.87), (11.8, 6.01), (25.7, 7.14)])
   network = network_of([(7.4, -2.8), (6.3, -3.4), (-5.5, 6.8), (-2.0, 9.4), (-5.6, -2.4)])
   event = at(-13.2, -2.85, 10.0)
   expect is_near(relocate(p_only(model), network, event), event, 1.0)
 }
 
-// With only 32 starts, this was put 7 km from where it was.
+// With only 32 starts, this would be put 7 km from where it was.
 test "three stations get the wider search, though they make six picks" {
   trial = drawn_trial(439, 0, has_s: true)
   expect exact_readings(trial).size == 6 and is_near(relocate_exactly(trial), trial.truth, 0.1)
 }
 
-// A search with no scan of the distance put these 32 km and 3 km from where they were.
+// With no scan of the distance, the second would be put 2.8 km from where it was.
 test "a shallow event outside the network comes back" {
   (model, network, event) = each(
     (
@@ -165,7 +171,7 @@ test "with lumps, no place on a grid around the event fits better than the answe
   }
 }
 
-// A search with no scan of the distance put it 9.5 km off, with twice the true location's rms.
+// With no scan of the distance, it would be put 9.5 km off, with twice the true location's rms.
 test "with lumps, an event on the surface fits at least as well as its true location" {
   model = layered([(0.0, 4.35), (3.2, 5.14), (12.6, 5.62), (23.7, 6.21), (31.5, 7.15)], floor: 4.22)
   network = network_of([
@@ -232,6 +238,23 @@ test "outside a network, no place a kilometre from an answer fits as well" {
   }
 
   expect relocated_count >= 15
+}
+
+// The best fits are 28.7 km and 1.5 km from where these were.
+test "an event far from four stations is ambiguous, with no help from its true location" {
+  (model, network, event) = each(
+    (
+      continent(),
+      network_of([(-38.0, -31.0), (-43.0, -24.0), (4.0, -45.0), (-44.0, 31.0)]),
+      at(60.0, 60.0, 20.0),
+    ),
+    (
+      layered([(0.0, 3.66), (12.1, 4.44)]),
+      network_of([(-25.0, -6.2), (-36.6, 0.2), (-53.4, 17.0), (11.2, 9.7)]),
+      at(-85.65, 22.8, 15.9),
+    ),
+  )
+  expect relocate(p_only(model), network, event) == :failed(:ambiguous)
 }
 
 // The first few starts on the sphere all end in hollows that are far too high.
@@ -305,7 +328,7 @@ test "a short line of stations leaves the location ambiguous, as a long one does
 }
 
 // Whatever the lumps do, a mirror image across the line fits just as well. In study 1091, the
-// image leads on to a better fit, whose own image has to be tried in turn.
+// image leads on to a better fit, and it's that one's image that counts.
 test "a line of stations never chooses a side" {
   set_time_limit(120s)
   for seed in List.filled_by(40, i => i) + [1091] {
@@ -359,13 +382,14 @@ test "S can't choose a side of a line of stations, or a bearing from one place" 
   expect relocate(continent_waves(), network, at(0.0, 9.6, 7.2) * km) == :failed(:ambiguous)
 }
 
-// In each of these, the search came within a metre of the mirror image before it got right to it.
+// In each of these, the search leaves a fit within a metre of the mirror image, which mustn't be
+// taken for the image itself.
 test "a short line of stations that pick S doesn't choose a side" {
   trial = drawn_trial(each(8902, 10_721, 14_965, 15_378, 17_359), 0, has_s: true)
   expect relocate_exactly(laid_out(trial, :short_line)) == :failed(:ambiguous)
 }
 
-// A search that didn't try nearby depths put these from 116 m to 785 m from where they were.
+// Without trying nearby depths, the search would put the first three from 116 m to 785 m off.
 test "in a mine, a second fit that's a little deeper or shallower isn't missed" {
   trial = laid_out(drawn_trial(each(7851, 8356, 54_306, 71_721), 0, has_s: true), :mine)
   outcome = relocate_exactly(trial)
