@@ -26,20 +26,50 @@ fn with_tool(scene: fn()) {
 
 fn run_mapping(arguments: Str) -> CommandResult { run_command("{arguments} --map map.ppm") }
 
+// All that a run prints and saves.
+data Outputs { table: Text, summary: Text, picks: Text, map: List<u8> }
+
+// Runs a study, and expects that to succeed.
+fn outputs_of(text: Str, options: Str) -> Outputs {
+  write_file("s", text)
+  result = run_mapping("s --picks picks.csv {options}")
+  expect result.exit_code == 0
+  Outputs {
+    table: result.stdout,
+    summary: result.stderr,
+    picks: read_file("picks.csv") else panic("the picks were saved"),
+    map: read_file_bytes("map.ppm") else panic("the map was saved"),
+  }
+}
+
+// The table less its heading.
+fn Outputs.rows(self) -> List<Text> { @table.lines()[1..].map(row => Text(row)) }
+
+// The picks less their heading, on one line.
+fn Outputs.listing(self) -> Text { @picks.lines()[1..].join(" ") }
+
+data Pixel { red: u8, green: u8, blue: u8 }
+
+fn Outputs.pixel(self, x: Int, y: Int) -> Pixel {
+  [width, height] =
+    [1, 2].filter_map(i => @map.words().get(i)?.to_int()) else panic("a PPM begins with its size")
+  start = "P6\n{width} {height}\n255\n".size + 3 * (width * y + x)
+  Pixel { red: @map[start], green: @map[start + 1], blue: @map[start + 2] }
+}
+
 fn refusal(exit_code: Int, message: Str) -> CommandResult {
   CommandResult { exit_code, stderr: "mislocate: {message}\n" }
 }
 
 test "with no lumps, the picks are the plain model's and there's no error" with scenarios {
   with_tool(() => {
-    result = run_mapping("study --strength 0 --picks picks.csv")
-    expect result.exit_code == 0
-    expect result.stdout.lines()[1..] == [
+    outputs = outputs_of(small_study, "--strength 0")
+    expect outputs.rows() == [
       "1,0.000,0.000,12.000,5,relocated,0.000,0.000,0.000,0.000,0,0",
       "2,55.000,0.000,12.000,1,too few stations,,,,,,",
     ]
-    expect result.stderr == "1 of 2 events relocated, median error 0 m across and 0 m in depth\n"
-    expect read_file("picks.csv")
+    expect outputs.summary == "1 of 2 events relocated, median error 0 m across and 0 m in depth\n"
+    expect outputs.picks
       == "event,station,arrival_ms\n1,A,2400\n1,D,2600\n1,C,3000\n1,B,4000\n1,E,7400\n2,B,8161\n"
   })
 }
@@ -47,20 +77,20 @@ test "with no lumps, the picks are the plain model's and there's no error" with 
 type Km = Int where -30 <= it <= 30
 type Range = Int where 20 <= it <= 80
 
-// An event's picks in a half-space of 5 km/s, as each one's time and station. Rays there are
+// One wave's picks of an event in a half-space, as each one's time and station. Rays there are
 // straight.
 fn straight_picks(
   stations: [(Km, Km)],
   range: Int,
-  east: Int,
-  north: Int,
-  depth: Int,
+  event: (Int, Int, Int),
+  ms_per_km: F64,
 ) -> List<(Int, Int)> {
+  (east, north, depth) = event
   var picks = List<(Int, Int)>()
   for index, (x, y) in stations {
     across_squared = (x - east).pow(2) + (y - north).pow(2)
     if across_squared > range * range { continue }
-    ms = 200.0 * F64(across_squared + depth * depth).sqrt()
+    ms = ms_per_km * F64(across_squared + depth * depth).sqrt()
     picks.push((ms.round().to_int() else panic("it's finite"), index))
   }
 
@@ -75,20 +105,19 @@ test "every event of a drawn study has its row, and is listed with its own picks
     var text = "floor 4\nlayer 0 5\nrange {range}\n"
     text.add("grid east -20 20 3\ngrid north -5 15 2\ngrid depth 0 9 2\n")
     for index, (east, north) in stations { text.add("station S{index} {east} {north}\n") }
-    write_file("drawn", text)
-    rows = run_mapping("drawn --strength 0 --picks picks.csv").stdout.lines().map(row => Text(row))
-    expect rows.size == 13
+    outputs = outputs_of(text, "--strength 0")
+    expect outputs.rows().size == 12
 
     var listing = "event,station,arrival_ms\n"
-    for index, row in rows[1..] {
+    for index, row in outputs.rows() {
       (east, north, depth) = ([-20, 0, 20][index % 3], [-5, 15][index / 3 % 2], [0, 9][index / 6])
-      picks = straight_picks(stations, range, east, north, depth)
+      picks = straight_picks(stations, range, (east, north, depth), ms_per_km: 200.0)
       for (ms, station) in picks { listing.add("{index + 1},S{station},{ms}\n") }
       expect row.starts_with("{index + 1},{east}.000,{north}.000,{depth}.000,{picks.size},")
       expect row.contains("too few stations") == (picks.size < 4)
     }
 
-    expect read_file("picks.csv") == listing
+    expect outputs.picks == listing
   })
 }
 
@@ -107,18 +136,13 @@ test "the strength, the seed and the lumps' size each change the errors" with sc
   })
 }
 
-fn map_of(options: Str) -> List<u8> {
-  expect run_mapping("study {options}").exit_code == 0
-  read_file_bytes("map.ppm") else panic("the map was saved")
-}
-
 test "the same inputs and seed give the same map" with scenarios {
   with_tool(() => {
-    first = map_of("--strength 5 --seed 2")
+    first = outputs_of(small_study, "--strength 5 --seed 2").map
     expect first.starts_with("P6\n936 1164\n255\n") and first.size == 16 + 936 * 1164 * 3
-    expect map_of("--strength 5 --seed 3") != first
-    expect map_of("--strength 5 --seed 2 --exaggerate 4") != first
-    expect map_of("--strength 5 --seed 2") == first
+    expect outputs_of(small_study, "--strength 5 --seed 3").map != first
+    expect outputs_of(small_study, "--strength 5 --seed 2 --exaggerate 4").map != first
+    expect outputs_of(small_study, "--strength 5 --seed 2").map == first
   })
 }
 
@@ -155,26 +179,23 @@ const square_study = """
   grid depth 12 25 2
   """
 
-// The red and the blue of the pixel at a place, in one of that study's two plots.
-fn red_and_blue(ppm: [u8], plot_index: Int, east: F64, north: F64) -> (Int, Int) {
+// The pixel at a place, in one of that study's two plots.
+fn pixel_in_square(outputs: Outputs, plot_index: Int, east: F64, north: F64) -> Pixel {
   x = 72 + 736 * plot_index + ((56.0 + east) / 112.0 * 640.0).to_int_clamped()
   y = 138 + ((56.0 - north) / 112.0 * 640.0).to_int_clamped()
-  start = "P6\n1472 964\n255\n".size + 3 * (1472 * y + x)
-  (Int(ppm[start]), Int(ppm[start + 2]))
+  outputs.pixel(x, y)
 }
 
 test "each row of the table is an arrow on the saved map" with scenarios {
   with_tool(() => {
-    write_file("square", square_study)
-    result = run_mapping("square --strength 6 --seed {each(1, 2)} --exaggerate 8")
-    ppm = read_file_bytes("map.ppm") else panic("the map was saved")
-    expect ppm.starts_with("P6\n1472 964\n255\n") and result.stdout.lines().size == 9
-    for index, row in result.stdout.lines()[1..] {
+    outputs = outputs_of(square_study, "--strength 6 --seed {each(1, 2)} --exaggerate 8")
+    expect outputs.map.starts_with("P6\n1472 964\n255\n") and outputs.rows().size == 8
+    for index, row in outputs.rows() {
       [_, east, north, _, _, east_error, north_error, depth_error, ..] =
         row.split(',').filter_map(cell => cell.to_float()) else panic("every event is relocated")
       for share in [0.0, 0.4, 0.8, 1.3] {
-        (red, blue) = red_and_blue(
-          ppm,
+        Pixel { red, blue, .. } = pixel_in_square(
+          outputs,
           index / 4,
           east + share * 8.0 * east_error,
           north + share * 8.0 * north_error,
@@ -245,26 +266,17 @@ test "a reader that goes away ends the tool with 141" with scenarios {
   })
 }
 
-// Each event's row and its picks, with no lumps, less the headings.
-fn rows_and_picks(text: Str, options: Str = "") -> (List<Text>, Text) {
-  write_file("s", text)
-  result = run_mapping("s --strength 0 --picks picks.csv {options}")
-  expect result.exit_code == 0
-  picks = read_file("picks.csv") else panic("the picks were saved")
-  (result.stdout.lines()[1..].map(row => Text(row)), picks.lines()[1..].join(" "))
-}
-
 const under_origin = "grid east 0\ngrid north 0\ngrid depth 12\n"
 
 test "three stations that pick both waves locate an event" with scenarios {
   with_tool(() => {
     stations = "station A 5 0\nstation B 0 -16\nstation C -21 28\n"
-    write_file("s", "floor 4 2\nlayer 0 5 2.5\n{stations}{under_origin}")
-    expect run_mapping("s --strength 0 --picks picks.csv").stdout.lines() == [
+    outputs = outputs_of("floor 4 2\nlayer 0 5 2.5\n{stations}{under_origin}", "--strength 0")
+    expect outputs.table.lines() == [
       "event,east_km,north_km,depth_km,picks,s_picks,status,east_error_km,north_error_km,depth_error_km,epicentre_error_km,time_error_ms,rms_ms",
       "1,0.000,0.000,12.000,6,3,relocated,0.000,0.000,0.000,0.000,0,0",
     ]
-    expect read_file("picks.csv")
+    expect outputs.picks
       == "event,station,phase,arrival_ms\n1,A,P,2600\n1,B,P,4000\n1,A,S,5200\n1,C,P,7400\n1,B,S,8000\n1,C,S,14800\n"
   })
 }
@@ -272,9 +284,9 @@ test "three stations that pick both waves locate an event" with scenarios {
 test "one S pick among three stations is enough" with scenarios {
   with_tool(() => {
     stations = "station A 5 0\nstation B 0 -16 p-only\nstation C -21 28 p-only\n"
-    (rows, picks) = rows_and_picks("floor 4 2\nlayer 0 5 3.25\n{stations}{under_origin}")
-    expect rows == ["1,0.000,0.000,12.000,4,1,relocated,0.000,0.000,0.000,0.000,0,0"]
-    expect picks == "1,A,P,2600 1,A,S,4000 1,B,P,4000 1,C,P,7400"
+    outputs = outputs_of("floor 4 2\nlayer 0 5 3.25\n{stations}{under_origin}", "--strength 0")
+    expect outputs.rows() == ["1,0.000,0.000,12.000,4,1,relocated,0.000,0.000,0.000,0.000,0,0"]
+    expect outputs.listing() == "1,A,P,2600 1,A,S,4000 1,B,P,4000 1,C,P,7400"
   })
 }
 
@@ -295,27 +307,28 @@ const head_wave_study = """
 
 test "S gives a depth that P's head waves can't" with scenarios {
   with_tool(() => {
-    (rows, picks) = rows_and_picks(head_wave_study)
-    expect rows == ["1,0.000,0.000,3.000,8,3,relocated,0.000,0.000,0.000,0.000,0,0"]
-    expect picks
+    outputs = outputs_of(head_wave_study, "--strength 0")
+    expect outputs.rows() == ["1,0.000,0.000,3.000,8,3,relocated,0.000,0.000,0.000,0.000,0,0"]
+    expect outputs.listing()
       == "1,A,P,7350 1,D,P,9150 1,B,P,10350 1,E,P,11550 1,C,P,13350 1,A,S,14000 1,D,S,17000 1,B,S,19000"
 
-    (p_rows, p_picks) = rows_and_picks(head_wave_study, "--p-only --s-strength 20")
-    expect p_rows == ["1,0.000,0.000,3.000,5,ambiguous location,,,,,,"]
-    expect p_picks == "1,A,7350 1,D,9150 1,B,10350 1,E,11550 1,C,13350"
+    p_alone = outputs_of(head_wave_study, "--strength 0 --p-only --s-strength 20")
+    expect p_alone.rows() == ["1,0.000,0.000,3.000,5,ambiguous location,,,,,,"]
+    expect p_alone.listing() == "1,A,7350 1,D,9150 1,B,10350 1,E,11550 1,C,13350"
   })
 }
 
 test "two stations are too few, even with four picks" with scenarios {
   with_tool(() => {
     grid = "grid east 0 10 2\ngrid north 0\ngrid depth 0\n"
-    (rows, picks) =
-      rows_and_picks("floor 4 2\nlayer 0 5 2.5\nstation A 0 0\nstation B 30 0\n{grid}")
-    expect rows == [
+    outputs =
+      outputs_of("floor 4 2\nlayer 0 5 2.5\nstation A 0 0\nstation B 30 0\n{grid}", "--strength 0")
+    expect outputs.rows() == [
       "1,0.000,0.000,0.000,3,1,too few stations,,,,,,",
       "2,10.000,0.000,0.000,4,2,too few stations,,,,,,",
     ]
-    expect picks == "1,A,P,0 1,B,P,6000 1,B,S,12000 2,A,P,2000 2,A,S,4000 2,B,P,4000 2,B,S,8000"
+    expect outputs.listing()
+      == "1,A,P,0 1,B,P,6000 1,B,S,12000 2,A,P,2000 2,A,S,4000 2,B,P,4000 2,B,S,8000"
   })
 }
 
@@ -323,29 +336,10 @@ test "three stations in a line are ambiguous, even with six picks" with scenario
   with_tool(() => {
     stations = "station A -9 0\nstation B 5 0\nstation C 16 0\n"
     grid = "grid east 0\ngrid north 9.6\ngrid depth 7.2\n"
-    (rows, picks) = rows_and_picks("floor 4 2\nlayer 0 5 2.5\n{stations}{grid}")
-    expect rows == ["1,0.000,9.600,7.200,6,3,ambiguous location,,,,,,"]
-    expect picks == "1,B,P,2600 1,A,P,3000 1,C,P,4000 1,B,S,5200 1,A,S,6000 1,C,S,8000"
+    outputs = outputs_of("floor 4 2\nlayer 0 5 2.5\n{stations}{grid}", "--strength 0")
+    expect outputs.rows() == ["1,0.000,9.600,7.200,6,3,ambiguous location,,,,,,"]
+    expect outputs.listing() == "1,B,P,2600 1,A,P,3000 1,C,P,4000 1,B,S,5200 1,A,S,6000 1,C,S,8000"
   })
-}
-
-// An event's S picks in a half-space of 2.5 km/s, as `straight_picks` gives those of P.
-fn straight_s_picks(
-  stations: [(Km, Km)],
-  p_only: [Bool],
-  range: Int,
-  east: Int,
-  depth: Int,
-) -> List<(Int, Int)> {
-  var picks = List<(Int, Int)>()
-  for index, (x, y) in stations {
-    across_squared = (x - east).pow(2) + y * y
-    km = F64(across_squared + depth * depth).sqrt()
-    if p_only[index] or across_squared > range * range or km == 0.0 { continue }
-    picks.push(((400.0 * km).round().to_int() else panic("it's finite"), index))
-  }
-
-  picks
 }
 
 test "every event of a drawn study with S is listed with its own picks of both waves" (
@@ -361,14 +355,15 @@ test "every event of a drawn study with S is listed with its own picks of both w
       text.add("station S{index} {east} {north} {if p_only[index] { "p-only" } else { "" }}\n")
     }
 
-    (rows, picks) = rows_and_picks(text)
-    expect rows.size == 6
+    outputs = outputs_of(text, "--strength 0")
+    expect outputs.rows().size == 6
 
     var listing = List<Text>()
-    for index, row in rows {
+    for index, row in outputs.rows() {
       (east, depth) = ([-20, 0, 20][index % 3], [0, 9][index / 3])
-      p = straight_picks(stations, range, east, 0, depth)
-      s = straight_s_picks(stations, p_only, min(range, s_range), east, depth)
+      p = straight_picks(stations, range, (east, 0, depth), ms_per_km: 200.0)
+      s = straight_picks(stations, min(range, s_range), (east, 0, depth), ms_per_km: 400.0)
+        .filter(((ms, station)) => ms > 0 and not p_only[station])
       for (ms, station) in (p + s).sorted() {
         listing.push("{index + 1},S{station},{if p.has((ms, station)) { "P" } else { "S" }},{ms}")
       }
@@ -377,17 +372,8 @@ test "every event of a drawn study with S is listed with its own picks of both w
       expect row.contains("too few stations") == (p.size < 3 or p.size + s.size < 4)
     }
 
-    expect picks == listing.join(" ")
+    expect outputs.listing() == listing.join(" ")
   })
-}
-
-// What a run prints, and the picks and the map that it saves.
-fn outputs_of(text: Str, options: Str) -> (CommandResult, Text, List<u8>) {
-  write_file("s", text)
-  result = run_mapping("s --picks picks.csv {options}")
-  expect result.exit_code == 0
-  picks = read_file("picks.csv") else panic("the picks were saved")
-  (result, picks, read_file_bytes("map.ppm") else panic("the map was saved"))
 }
 
 const small_s_study = small_study
@@ -420,9 +406,9 @@ fn times_of(picks: Str, phase: Str) -> Map<Text, Int> {
 test "S meets P's lumps at its own strength, which never changes a P pick" with scenarios {
   with_tool(() => {
     lumps = "--seed 4 --lump-size 25"
-    (_, same, _) = outputs_of(small_s_study, "--strength 8 {lumps}")
-    (_, weaker_p, _) = outputs_of(small_s_study, "--strength 2 --s-strength 8 {lumps}")
-    (_, plain_s, _) = outputs_of(small_s_study, "--strength 8 --s-strength 0 {lumps}")
+    same = outputs_of(small_s_study, "--strength 8 {lumps}").picks
+    weaker_p = outputs_of(small_s_study, "--strength 2 --s-strength 8 {lumps}").picks
+    plain_s = outputs_of(small_s_study, "--strength 8 --s-strength 0 {lumps}").picks
     expect times_of(plain_s, "S") == Map.of_pairs([("A", 4800), ("D", 5200), ("B", 8000)])
     expect times_of(weaker_p, "S") == times_of(same, "S")
     expect times_of(plain_s, "P") == times_of(same, "P")
@@ -464,19 +450,14 @@ const three_stations = """
 
 const five_stations = three_stations + "station WEST -35 0\nstation SOUTH 0 -35\n"
 
-// The picks and the table's rows, less the headings.
-fn listing_of(text: Str, options: Str) -> (Text, Text) {
-  (result, picks, _) = outputs_of(text, options)
-  (picks.lines()[1..].join(" "), result.stdout.lines()[1..].join(" "))
-}
-
 test "a placed lump adds to the random ones, where a ray meets it" with scenarios {
   with_tool(() => {
-    expect listing_of(three_stations + "lump -200 -200 10 50 40", "--strength 5 --seed 3")
-      == ("1,MID,2364 1,NORTH,7307 1,EAST,7463", "1,0.000,0.000,12.000,3,too few stations,,,,,,")
+    missed = outputs_of(three_stations + "lump -200 -200 10 50 40", "--strength 5 --seed 3")
+    expect missed.listing() == "1,MID,2364 1,NORTH,7307 1,EAST,7463"
+    expect missed.rows() == ["1,0.000,0.000,12.000,3,too few stations,,,,,,"]
 
-    (picks, _) = listing_of(three_stations + "lump 18 0 6 12 40", "--strength 5 --seed 3")
-    expect picks == "1,MID,2364 1,NORTH,7307 1,EAST,7410"
+    met = outputs_of(three_stations + "lump 18 0 6 12 40", "--strength 5 --seed 3")
+    expect met.listing() == "1,MID,2364 1,NORTH,7307 1,EAST,7410"
   })
 }
 
@@ -495,32 +476,29 @@ test "lumps in any order give the same outputs, and split or cancelled ones the 
   with_tool(() => {
     (basin, ridge, options) = ("lump 3 0 2 9 -85\n", "lump 8 1 6 7 60\n", "--strength 30")
     first = outputs_of(basin + ridge + small_s_study, options)
-    expect first.1 != outputs_of(small_s_study, options).1
+    expect first.picks != outputs_of(small_s_study, options).picks
     expect outputs_of(ridge + small_s_study + "\n" + basin, options) == first
 
     parts = "lump 8 1 6 7 30\nlump 0 0 6 30 50\n{basin}lump 8 1 6 7 30\nlump 0 0 6 30 -50\n"
-    (result, picks, _) = outputs_of(parts + small_s_study, options)
-    expect result == first.0 and picks == first.1
+    split = outputs_of(parts + small_s_study, options)
+    expect split.table == first.table and split.summary == first.summary
+    expect split.picks == first.picks
   })
 }
 
 test "a slow lump under a station delays it, and makes the event too deep" with scenarios {
   with_tool(() => {
-    expect listing_of(five_stations + "lump 0 0 5 5 -100", "--strength 7 --placed-only")
-      == (
-        "1,MID,2479 1,EAST,7400 1,NORTH,7400 1,WEST,7400 1,SOUTH,7400",
-        "1,0.000,0.000,12.000,5,relocated,0.000,0.000,0.591,0.000,-39,0",
-      )
+    outputs = outputs_of(five_stations + "lump 0 0 5 5 -100", "--strength 7 --placed-only")
+    expect outputs.listing() == "1,MID,2479 1,EAST,7400 1,NORTH,7400 1,WEST,7400 1,SOUTH,7400"
+    expect outputs.rows() == ["1,0.000,0.000,12.000,5,relocated,0.000,0.000,0.591,0.000,-39,0"]
   })
 }
 
 test "a fast lump to one side pulls the event toward it" with scenarios {
   with_tool(() => {
-    expect listing_of(five_stations + "lump 18 0 6 12 100", "--strength 7 --placed-only")
-      == (
-        "1,MID,2400 1,EAST,7230 1,NORTH,7400 1,WEST,7400 1,SOUTH,7400",
-        "1,0.000,0.000,12.000,5,relocated,0.453,0.000,0.306,0.453,-63,38",
-      )
+    outputs = outputs_of(five_stations + "lump 18 0 6 12 100", "--strength 7 --placed-only")
+    expect outputs.listing() == "1,MID,2400 1,EAST,7230 1,NORTH,7400 1,WEST,7400 1,SOUTH,7400"
+    expect outputs.rows() == ["1,0.000,0.000,12.000,5,relocated,0.453,0.000,0.306,0.453,-63,38"]
   })
 }
 
@@ -533,8 +511,9 @@ test "placed lumps overlap, cancel, and may be on the surface" with scenarios {
       lump 0 18 6 10 -50
       lump 0 0 0 4 -60
       """
-    expect listing_of(three_stations + lumps, "--strength 8.3 --placed-only")
-      == ("1,MID,2422 1,EAST,7298 1,NORTH,7400", "1,0.000,0.000,12.000,3,too few stations,,,,,,")
+    outputs = outputs_of(three_stations + lumps, "--strength 8.3 --placed-only")
+    expect outputs.listing() == "1,MID,2422 1,EAST,7298 1,NORTH,7400"
+    expect outputs.rows() == ["1,0.000,0.000,12.000,3,too few stations,,,,,,"]
   })
 }
 
@@ -551,11 +530,9 @@ test "both waves' head waves meet a placed lump, each at its own strength" with 
       grid depth 3
       lump 30 2 9 10 -80
       """
-    expect listing_of(text, "--strength 5.5 --s-strength 16.0 --placed-only")
-      == (
-        "1,B,P,10350 1,A,P,13418 1,B,S,19000 1,A,S,24347",
-        "1,0.000,0.000,3.000,4,2,too few stations,,,,,,",
-      )
+    outputs = outputs_of(text, "--strength 5.5 --s-strength 16.0 --placed-only")
+    expect outputs.listing() == "1,B,P,10350 1,A,P,13418 1,B,S,19000 1,A,S,24347"
+    expect outputs.rows() == ["1,0.000,0.000,3.000,4,2,too few stations,,,,,,"]
   })
 }
 
@@ -571,8 +548,9 @@ test "a small lump on a long ray isn't missed" with scenarios {
       grid depth 0
       lump 41.3 0 0 0.3 -100
       """
-    expect listing_of(text, "--strength 20 --placed-only")
-      == ("1,B,20000 1,A,20015", "1,0.000,0.000,0.000,2,too few stations,,,,,,")
+    outputs = outputs_of(text, "--strength 20 --placed-only")
+    expect outputs.listing() == "1,B,20000 1,A,20015"
+    expect outputs.rows() == ["1,0.000,0.000,0.000,2,too few stations,,,,,,"]
   })
 }
 
@@ -590,8 +568,9 @@ test "--placed-only needs a lump line, though it may come to nothing" with scena
     expect run_mapping("s --strength 5 --placed-only")
       == refusal(2, "--placed-only needs a study with a `lump` line")
     expect read_file_bytes("map.ppm") is none
-    expect listing_of(five_stations + "lump 0 0 5 5 0", "--strength 5 --placed-only")
-      == listing_of(five_stations, "--strength 0")
+    placed = outputs_of(five_stations + "lump 0 0 5 5 0", "--strength 5 --placed-only")
+    plain = outputs_of(five_stations, "--strength 0")
+    expect placed.picks == plain.picks and placed.table == plain.table
   })
 }
 
@@ -611,18 +590,18 @@ const small_network = """
 // A place 15 km beyond the best fit is as good, but for rounding.
 test "an event that lumps pull far from a small network is ambiguous" with scenarios {
   with_tool(() => {
-    (_, rows) = listing_of(small_network + "grid east 70\ngrid north -20", "--strength 5 --seed 5")
-    expect rows == "1,70.000,-20.000,5.000,6,ambiguous location,,,,,,"
+    outputs = outputs_of(small_network + "grid east 70\ngrid north -20", "--strength 5 --seed 5")
+    expect outputs.rows() == ["1,70.000,-20.000,5.000,6,ambiguous location,,,,,,"]
   })
 }
 
 test "with no lumps, an event outside a network is ambiguous once it's far enough" with scenarios {
   with_tool(() => {
-    (rows, picks) = rows_and_picks(small_network + "grid east -20 80 2\ngrid north -40")
-    expect picks
+    outputs = outputs_of(small_network + "grid east -20 80 2\ngrid north -40", "--strength 0")
+    expect outputs.listing()
       == "1,E,5970 1,F,6587 1,A,7500 1,D,7967 1,B,8508 1,C,9060 "
         + "2,B,13546 2,F,13705 2,A,14930 2,C,15234 2,E,15530 2,D,16571"
-    expect rows == [
+    expect outputs.rows() == [
       "1,-20.000,-40.000,5.000,6,relocated,-0.004,-0.014,0.024,0.015,-3,0",
       "2,80.000,-40.000,5.000,6,ambiguous location,,,,,,",
     ]
@@ -636,8 +615,8 @@ test "with no lumps, an event beside a short line of stations is ambiguous" with
       text.add("station S{index} {east} 0\n")
     }
 
-    (rows, _) = rows_and_picks(text + "grid east -0.5\ngrid north 0.4\ngrid depth 0.2")
-    expect rows == ["1,-0.500,0.400,0.200,8,ambiguous location,,,,,,"]
+    outputs = outputs_of(text + "grid east -0.5\ngrid north 0.4\ngrid depth 0.2", "--strength 0")
+    expect outputs.rows() == ["1,-0.500,0.400,0.200,8,ambiguous location,,,,,,"]
   })
 }
 
@@ -661,8 +640,8 @@ test "an event that lumps pull near to a long line of stations is ambiguous" wit
       grid depth 10
       lump 50 25 0 50 -100
       """
-    (_, rows) = listing_of(text, "--strength 10 --lump-size 100")
-    expect rows == "1,50.000,50.000,10.000,6,ambiguous location,,,,,,"
+    outputs = outputs_of(text, "--strength 10 --lump-size 100")
+    expect outputs.rows() == ["1,50.000,50.000,10.000,6,ambiguous location,,,,,,"]
   })
 }
 
@@ -680,24 +659,17 @@ const mine_study = """
   lump 0.5 0 0.3 0.7 -100
   """
 
-// The red, green and blue of a pixel, in a map that has one plot.
-fn pixel_of(ppm: [u8], x: Int, y: Int) -> List<u8> {
-  start = "P6\n936 1164\n255\n".size + 3 * (936 * y + x)
-  copy ppm[start..start + 3]
-}
-
 test "a mine's errors are summed up in metres, and coloured to suit its size" with scenarios {
   with_tool(() => {
-    (result, picks, ppm) = outputs_of(mine_study, "--strength 8 --placed-only")
-    expect picks.lines()[1..].join(" ")
+    outputs = outputs_of(mine_study, "--strength 8 --placed-only")
+    expect outputs.listing()
       == "1,A,P,123 1,B,P,172 1,E,P,185 1,A,S,210 1,C,P,216 "
         + "1,D,P,267 1,B,S,293 1,E,S,315 1,C,S,368 1,D,S,455"
-    expect result.stdout.lines()[1..]
-      == ["1,0.320,-0.100,0.600,10,5,relocated,-0.023,-0.013,0.033,0.026,2,1"]
-    expect result.stderr == "1 of 1 event relocated, median error 26 m across and 33 m in depth\n"
+    expect outputs.rows() == ["1,0.320,-0.100,0.600,10,5,relocated,-0.023,-0.013,0.033,0.026,2,1"]
+    expect outputs.summary == "1 of 1 event relocated, median error 26 m across and 33 m in depth\n"
 
     // The event is two thirds of the way from grey to red, on a scale of 50 m.
-    expect 180 <= pixel_of(ppm, 593, 597)[0] <= 185
+    expect 180 <= outputs.pixel(593, 597).red <= 185
   })
 }
 
@@ -706,14 +678,14 @@ test "when only S is perturbed, the map shows its lumps" with scenarios {
     text = small_network
       .replace("floor 4\nlayer 0 6", "floor 4 2\nlayer 0 6 3.5")
       .replace("grid depth 5", "grid east 7\ngrid north -5\ngrid depth 12\nlump 8 -4 8 10 -100")
-    (result, picks, ppm) = outputs_of(text, "--strength 0 --s-strength 13 --placed-only")
-    expect picks.lines()[1..].join(" ")
+    outputs = outputs_of(text, "--strength 0 --s-strength 13 --placed-only")
+    expect outputs.listing()
       == "1,F,P,2167 1,B,P,2291 1,A,P,2461 1,E,P,3091 "
         + "1,C,P,3145 1,D,P,3689 1,F,S,3992 1,B,S,4296 1,A,S,4494 1,E,S,5491 1,C,S,5663 1,D,S,6529"
-    expect result.stdout.lines()[1..]
+    expect outputs.rows()
       == ["1,7.000,-5.000,12.000,12,6,relocated,0.377,-0.636,2.426,0.739,-353,32"]
 
     // This is 4 km under the lump's centre, where it has 0.84 squared of its share.
-    expect pixel_of(ppm, 783, 724) == [241, 215, 165]
+    expect outputs.pixel(783, 724) == Pixel { red: 241, green: 215, blue: 165 }
   })
 }
