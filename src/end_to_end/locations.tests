@@ -52,6 +52,27 @@ test "S gives a depth that P's head waves can't" with scenarios {
   })
 }
 
+test "an event that lumps would pull into the air is put on the surface" with scenarios {
+  with_tool(() => {
+    text = """
+      floor 2
+      layer 0 5
+      station NEAR 5 0
+      station NORTH 0 20
+      station WEST -20 0
+      station SOUTH 0 -20
+      station NE 12 16
+      grid east 0
+      grid north 0
+      grid depth 1
+      lump 2 0 0 3 100
+      """
+    outputs = outputs_of(text, "--strength 24 --placed-only")
+    expect outputs.listing() == "1,NEAR,903 1,NE,3966 1,NORTH,3995 1,SOUTH,3995 1,WEST,4002"
+    expect outputs.rows() == ["1,0.000,0.000,1.000,5,relocated,0.230,-0.025,-1.000,0.231,-23,20"]
+  })
+}
+
 test "three stations in a line are ambiguous, even with six picks" with scenarios {
   with_tool(() => {
     stations = "station A -9 0\nstation B 5 0\nstation C 16 0\n"

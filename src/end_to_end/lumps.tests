@@ -45,6 +45,24 @@ test "placed lumps overlap, cancel, and may be on the surface" with scenarios {
   })
 }
 
+test "the floor cuts off a slow lump" with scenarios {
+  with_tool(() => {
+    text = five_stations.replace("floor 2", "floor 4.7") + "lump 0 0 5 5 -100"
+    outputs = outputs_of(text, "--strength 17 --placed-only")
+    expect outputs.listing() == "1,MID,2498 1,EAST,7400 1,NORTH,7400 1,WEST,7400 1,SOUTH,7400"
+    expect outputs.rows() == ["1,0.000,0.000,12.000,5,relocated,0.000,0.000,0.735,0.000,-49,0"]
+  })
+}
+
+test "the strength cuts off the lumps' total" with scenarios {
+  with_tool(() => {
+    lumps = "lump 0 0 5 5 100\nlump 0 0 6 5 100\nlump 0 0 4 3 -50"
+    outputs = outputs_of(five_stations + lumps, "--strength 11 --placed-only")
+    expect outputs.listing() == "1,MID,2261 1,EAST,7400 1,NORTH,7400 1,WEST,7400 1,SOUTH,7400"
+    expect outputs.rows() == ["1,0.000,0.000,12.000,5,relocated,0.000,0.000,-1.010,0.000,63,0"]
+  })
+}
+
 test "lumps in any order give the same outputs, and split or cancelled ones the same picks"
     with scenarios {
   with_tool(() => {

@@ -16,6 +16,56 @@ test "with no lumps, the picks are the plain model's and there's no error" with 
   })
 }
 
+test "events are in the grid's order, and the range includes its edge" with scenarios {
+  with_tool(() => {
+    text = small_study
+      .replace("range 40\ngrid east 0 55 2", "range 35\ngrid east 0 35 2")
+      .replace("grid north 0\ngrid depth 12", "grid north 0 32 2\ngrid depth 6 12 2")
+    outputs = outputs_of(text, "--strength 0")
+    expect outputs.listing()
+      == "1,A,1200 1,D,1562 1,C,2163 1,B,3418 1,E,7102 2,B,3985 2,A,7102 "
+        + "3,D,5532 3,A,6512 3,C,6756 5,A,2400 5,D,2600 5,C,3000 5,B,4000 5,E,7400 "
+        + "6,B,4494 6,A,7400 7,D,5909 7,A,6835 7,C,7068"
+    expect outputs.rows() == [
+      "1,0.000,0.000,6.000,5,relocated,-0.002,0.000,0.000,0.002,0,0",
+      "2,35.000,0.000,6.000,2,too few stations,,,,,,",
+      "3,0.000,32.000,6.000,3,too few stations,,,,,,",
+      "4,35.000,32.000,6.000,0,too few stations,,,,,,",
+      "5,0.000,0.000,12.000,5,relocated,0.000,0.000,0.000,0.000,0,0",
+      "6,35.000,0.000,12.000,2,too few stations,,,,,,",
+      "7,0.000,32.000,12.000,3,too few stations,,,,,,",
+      "8,35.000,32.000,12.000,0,too few stations,,,,,,",
+    ]
+    expect outputs.summary.starts_with("2 of 8 events relocated")
+  })
+}
+
+test "a study may have CR LF, comments, a slow layer and a comma in a name" with scenarios {
+  with_tool(() => {
+    text = """
+      # A slow layer
+
+      floor 4  # km/s
+      layer 0 5
+      layer 4 6.2
+      layer 10 5.5
+      layer 20 7.5
+      station A 0 0
+      station B 22 3
+      station C -6 25
+      station D -30 -12
+      station FAR,1 15 -160
+      grid east 6.0
+      grid north 2
+      grid depth 10
+
+      """
+    outputs = outputs_of(text.replace("\n", "\r\n"), "--strength 0")
+    expect outputs.listing() == `1,A,2087 1,B,3300 1,C,4794 1,D,6790 1,"FAR,1",25246`
+    expect outputs.rows() == ["1,6.000,2.000,10.000,5,relocated,-0.001,0.002,0.003,0.002,0,0"]
+  })
+}
+
 type Km = Int where -30 <= it <= 30
 type Range = Int where 20 <= it <= 80
 

@@ -18,6 +18,13 @@ test "a bad study is refused, with its line" with scenarios {
   })
 }
 
+test "a layer below the floor is refused" with scenarios {
+  with_tool(() => {
+    write_file("s", five_stations.replace("floor 2", "floor 5.1"))
+    expect run_mapping("s --strength 5") == refusal(2, "s: a layer is slower than the floor")
+  })
+}
+
 test "a bad lump is refused" with scenarios {
   with_tool(() => {
     write_file("s", "lump 0 0 5 5 -100.01\n{five_stations}")
@@ -79,9 +86,13 @@ test "an output never replaces the study, and one that can't be saved is reporte
       == refusal(2, "./study would overwrite study")
     expect run_command("study --strength 5 --map study")
       == refusal(2, "study would overwrite study")
+    expect run_command("study --strength 5 --map ./study")
+      == refusal(2, "./study would overwrite study")
     expect read_file("study") == small_study
     expect run_mapping("study --strength 5 --picks no/picks")
       == refusal(3, "no/picks: no such file or folder")
+    expect run_command("study --strength 5 --map missing/map.ppm")
+      == refusal(3, "missing/map.ppm: no such file or folder")
   })
 }
 
