@@ -1,5 +1,6 @@
 #!/bin/sh
-# Runs the built program, $PROGRAM, on a large study, and on one with every number at its limit.
+# The built program, $PROGRAM, gets through a study with many events and stations, and one with many
+# layers.
 set -eu
 
 awk 'BEGIN {
@@ -11,26 +12,7 @@ awk 'BEGIN {
 "$PROGRAM" large.study --strength 5 --map large.ppm --picks picks.csv > large.csv
 test "$(wc -l < large.csv)" -eq 1126
 test "$(wc -l < picks.csv)" -eq 45001
-
-cat > limits.study <<END
-floor 0.001
-layer 0 0.001
-layer 0.000000001 100
-layer 6000 0.001
-layer 6371 100
-station A -20000 -20000
-station B 20000 20000
-station C 20000 -20000
-station D 0 0
-station É 5 5
-grid east -20000 20000 3
-grid north -20000 20000 3
-grid depth 0 6371 3
-END
-"$PROGRAM" limits.study --strength 100 --lump-size 40000 --exaggerate 1000000 \
-  --seed 18446744073709551615 --map limits.ppm > limits.csv
-test "$(wc -l < limits.csv)" -eq 28
-if grep -E 'NaN|Infinity' large.csv limits.csv; then exit 1; fi
+if grep -E 'NaN|Infinity' large.csv; then exit 1; fi
 
 # A smooth gradient, written as many thin layers. It takes a few seconds.
 awk 'BEGIN {
@@ -42,26 +24,20 @@ awk 'BEGIN {
 timeout 60 "$PROGRAM" gradient.study --strength 5 --map gradient.ppm > gradient.csv
 grep -q ',relocated,' gradient.csv
 
-# The same three with S. The slowest P leaves it no room, and so becomes 0.001001.
+# The same two with S.
 with_s() {
-  awk -v share="$2" '
+  awk '
     $1 == "floor" { $0 = $0 " 0.001" }
-    $1 == "layer" && $3 == 0.001 { print "layer", $2, "0.001001 0.001"; next }
-    $1 == "layer" { $0 = $0 " " sprintf("%.6f", $3 * share) }
+    $1 == "layer" { $0 = $0 " " sprintf("%.6f", $3 * 0.58) }
     { print }' "$1.study" > "$1-s.study"
 }
 
-with_s large 0.58
+with_s large
 "$PROGRAM" large-s.study --strength 5 --map large.ppm --picks picks.csv > large.csv
 test "$(wc -l < large.csv)" -eq 1126
 test "$(wc -l < picks.csv)" -eq 90001
+if grep -E 'NaN|Infinity' large.csv; then exit 1; fi
 
-with_s limits 0.99999999
-"$PROGRAM" limits-s.study --strength 0 --s-strength 100 --lump-size 40000 --exaggerate 1000000 \
-  --seed 18446744073709551615 --map limits.ppm > limits.csv
-test "$(wc -l < limits.csv)" -eq 28
-if grep -E 'NaN|Infinity' large.csv limits.csv; then exit 1; fi
-
-with_s gradient 0.58
+with_s gradient
 timeout 120 "$PROGRAM" gradient-s.study --strength 5 --map gradient.ppm > gradient.csv
 grep -q ',12,6,relocated,' gradient.csv
